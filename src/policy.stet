@@ -3,11 +3,11 @@ import ./tiles { Slots, Tiles }
 import ./unicycle { Pedal }
 import ./weights { Weights }
 
-pub data Choice { pedal: Pedal, slots: Slots, value: Int }
+pub data Choice { active: Tiles, pedal: Pedal, slots: Slots, value: Int }
 
 pub inline fn weigh(learned: Weights, active: Tiles, pedal: Pedal) -> Choice {
   slots = tiles.slots_of(active, pedal, learned.slot_count())
-  Choice { pedal, slots, value: learned.sum(slots) }
+  Choice { active, pedal, slots, value: learned.sum(slots) }
 }
 
 // A tie goes to the earlier action, so a rider that knows nothing coasts.

@@ -20,5 +20,5 @@ test "the action with the highest value is chosen" {
   }
 
   expect best(learned, active)
-    == Choice { pedal, slots: tiles.slots_of(active, pedal, 65_536), value: -8 }
+    == Choice { active, pedal, slots: tiles.slots_of(active, pedal, 65_536), value: -8 }
 }

@@ -1,6 +1,7 @@
 // Learning by trial and error, with the temporal-difference method Sarsa(λ). The only feedback is a
 // penalty for a fall, so an action's value is a forecast of how soon the next fall will come.
 import random { Rng }
+import ./crowding { Census, Crowding }
 import ./policy { Choice }
 import ./ride
 import ./tiles { SlotCount }
@@ -33,16 +34,19 @@ pub type Trainer {
   rng: Rng,
   recent: Trail,
   practice: Practice,
+  census: Census,
 }
 
 pub fn Trainer.new(settings: Settings) -> Trainer uses nothing {
   learned = Weights.new(settings.slot_count)
   var rng = random.new(settings.seed)
   practice = start_practice(learned, edit rng)
-  Trainer { settings, learned, rng, recent: Trail.new(), practice }
+  Trainer { settings, learned, rng, recent: Trail.new(), practice, census: Census.new() }
 }
 
 pub fn Trainer.is_done(self) -> Bool { @steps_done == @settings.steps }
+
+pub fn Trainer.crowding(self) -> Crowding { @census.crowding(@settings.slot_count) }
 
 // Takes up to max_steps more steps. How the training is divided up doesn't affect the result.
 pub simd fn Trainer.train(edit self, max_steps: Size) uses nothing {
@@ -54,6 +58,7 @@ pub simd fn Trainer.train(edit self, max_steps: Size) uses nothing {
 inline fn Trainer.step(edit self) {
   taken = @practice.next
   @recent.push(taken.slots)
+  @census.record(taken.active, taken.pedal)
   @practice.state.step(taken.pedal, Lurch.draw(edit @rng))
   @practice.steps_taken += 1
 

@@ -28,6 +28,11 @@ test "the same settings give the same rider, however the training is divided up"
   expect sliced.is_done() and sliced.learned == trained(settings).learned
 }
 
+test "only the pairs that were tried in training count as crowding" {
+  expect trained(Settings { slot_count: 64, steps: 0, seed: 1 }).crowding().pairs == 0
+  expect trained(Settings { slot_count: 64, steps: 1, seed: 1 }).crowding().pairs == 8
+}
+
 test "another seed gives another rider" {
   expect trained(Settings { slot_count: 64, steps: 200, seed: 1 }).learned
     != trained(Settings { slot_count: 64, steps: 200, seed: 2 }).learned
