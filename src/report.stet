@@ -1,0 +1,59 @@
+// Puts outcomes into words, tables and bars.
+import printf
+import unicode
+import ./experiment { Outcome }
+import ./ride
+import ./training { Settings }
+import ./weights
+
+const sweep_bar_width = 20
+
+pub fn sweep_table(settings: Settings, outcomes: [Outcome]) -> Text {
+  var rows: List<List<Text>> = [
+    ["slots", "memory", "pairs/slot", "colliding", "finished", "upright", ""],
+  ]
+  for outcome in outcomes {
+    crowding = outcome.crowding
+    rows.push([
+      crowding.slot_count().with_commas(),
+      memory(crowding.slot_count()),
+      crowding.pairs_per_slot().to_fixed(1),
+      percent(crowding.colliding_pairs(), crowding.pairs),
+      percent(outcome.score.completed, ride.test_ride_count),
+      seconds(outcome.score.mean_seconds),
+      time_bar(outcome.score.mean_seconds, sweep_bar_width),
+    ])
+  }
+
+  """
+    {describe(settings)}
+
+    {unicode.format_table(rows, [:right, :right, :right, :right, :right, :right, :left])}
+    A pair is a tile and an action that the rider tried. It collides if it shares
+    its slot. Upright is the mean of {ride.test_ride_count} test rides, which finish at {ride.max_seconds} s.
+    """
+}
+
+pub fn describe(settings: Settings) -> Text {
+  "{settings.steps.with_commas()} training steps, seed {settings.seed}"
+}
+
+pub fn memory(slot_count: Int) -> Text {
+  printf.format_size(slot_count * weights.bytes_per_slot, :binary)
+}
+
+pub fn seconds(time: F64) -> Text { "{time.to_fixed(1)} s" }
+
+// Rounds down, so that 100% means all. The whole can be 0, as an untrained rider has tried no
+// pairs.
+pub fn percent(part: Int, whole: Int) -> Text {
+  if whole == 0 { "-" } else { "{100 * part / whole}%" }
+}
+
+const partial_blocks = ["", "▏", "▎", "▍", "▌", "▋", "▊", "▉"]
+
+// A bar that's `width` cells long for a full ride. It's rounded up, so that a short ride shows.
+pub fn time_bar(time: F64, width: Size) -> Text {
+  eighths = (time / F64(ride.max_seconds) * F64(8 * width)).ceil().to_int_clamped(0, 8 * width)
+  "█".repeat(eighths / 8) + partial_blocks[eighths % 8]
+}
