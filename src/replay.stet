@@ -1,0 +1,139 @@
+// Draws one moment of a ride: the rider on its stage, and a graph of its wobbling.
+import math { pi }
+import extra/tui { Color, Frame, Style }
+import ./ride { Ride }
+import ./sketch { Point, Sketch }
+import ./unicycle { Unicycle }
+
+// A replay has a tick for each step of the ride, and then goes on for a while to show how it ended.
+const aftermath_ticks = 2 * unicycle.steps_per_second
+const hiccup_ticks = unicycle.steps_per_second / 2
+
+pub fn tick_count(shown: Ride) -> Int { shown.frames.size + aftermath_ticks }
+
+// The steps that have been taken by this tick. There's always at least one.
+fn so_far(shown: Ride, tick: Size) -> [ride.Frame] { shown.frames.first_items(tick + 1) }
+
+pub fn seconds_at(shown: Ride, tick: Size) -> F64 { ride.seconds_in(so_far(shown, tick).size) }
+
+// What the rider says at this tick.
+pub fn remark(shown: Ride, tick: Size) -> Str {
+  if tick >= shown.frames.size {
+    return match shown.fall() {
+      none => "Ta-da!"
+      some(:toppled) => "Splat!"
+      some(:off_stage) => "Aaaah!"
+    }
+  }
+
+  if so_far(shown, tick).last_items(hiccup_ticks).any(step => step.is_hiccup) { "hic!" } else { "" }
+}
+
+// Lengths are parts of the rider's height. The rider is drawn larger than life, and the stage
+// isn't.
+const wheel_radius = 0.17
+const crank_length = 0.09
+const seat_height = 0.3
+const shoulder_height = 0.6
+const head_radius = 0.09
+const arm_length = 0.15
+const leg_length = 0.21
+
+// The lean at which the rider's head is on the floor.
+const flat_lean = 1.68
+
+pub fn draw_stage(edit frame: Frame, shown: Ride, tick: Size) {
+  var sketch = Sketch.new(frame.columns, frame.rows)
+  height = min(sketch.height() - 8.0, 0.4 * sketch.width())
+  if height <= 0.0 { return }
+
+  // The margins leave room to lean out over the edge.
+  middle = sketch.width() / 2.0
+  half_stage = middle - 0.4 * height
+  sketch.line(
+    Point { x: middle - half_stage, y: 3.0 },
+    Point { x: middle + half_stage, y: 3.0 },
+    :green,
+  )
+
+  steps = so_far(shown, tick)
+  var state = copy steps[steps.size - 1].state
+  travel = state.position / unicycle.max_position * half_stage
+  var hub = Point { x: middle + travel, y: 4.5 + wheel_radius * height }
+
+  // The physics stops at a fall, so the rest of the way down is just for show.
+  overtime = F64(tick + 1 - steps.size)
+  match shown.fall() {
+    some(:toppled) => {
+      lean = min(state.lean.abs() + 0.03 * overtime * overtime, flat_lean)
+      state.lean = if state.lean < 0.0 { -lean } else { lean }
+    }
+    some(:off_stage) => hub.y -= 0.005 * height * overtime * overtime
+    none => {}
+  }
+
+  turn = travel / (wheel_radius * height)
+  draw_unicycle(edit sketch, hub, height, state.lean, turn)
+  head = draw_rider(edit sketch, hub, height, state, turn)
+  sketch.paint(edit frame)
+
+  words = remark(shown, tick)
+  beside_head =
+    ((head.x + 0.15 * height) / 2.0 + 1.0).to_int_clamped(0, max(frame.columns - words.size, 0))
+  above_head = ((sketch.height() - head.y - 0.15 * height) / 4.0).to_int_clamped(0, frame.rows - 1)
+  frame.put(beside_head, above_head, words, Style { color: :magenta, bold: true })
+}
+
+fn draw_unicycle(edit sketch: Sketch, hub: Point, height: F64, lean: F64, turn: F64) {
+  radius = wheel_radius * height
+  sketch.circle(hub, radius, :cyan)
+  sketch.line(hub.toward(turn, radius), hub.toward(turn + pi, radius), :cyan)
+  sketch.line(hub, hub.toward(lean, seat_height * height), :cyan)
+}
+
+// Returns the center of the head.
+fn draw_rider(edit sketch: Sketch, hub: Point, height: F64, state: Unicycle, turn: F64) -> Point {
+  color = alarm_color(state.lean)
+  hip = hub.toward(state.lean, seat_height * height)
+  shoulder = hub.toward(state.lean, shoulder_height * height)
+  head = shoulder.toward(state.lean, 1.4 * head_radius * height)
+  sketch.line(hip, shoulder, color)
+  sketch.circle(head, head_radius * height, color)
+
+  // The arms fly up against the way that the rider is tipping.
+  flail = (state.lean_rate * 0.8).clamp(-0.9, 0.9)
+  for side in [-1.0, 1.0] {
+    elbow = shoulder.toward(state.lean + side * 1.9 - flail, arm_length * height)
+    sketch.line(shoulder, elbow, color)
+    sketch.line(elbow, elbow.toward(state.lean + side * 1.1 - flail, arm_length * height), color)
+  }
+
+  foot = hub.toward(turn, crank_length * height)
+  knee = hip.toward(state.lean + 2.0 + 0.35 * -(turn - state.lean).cos(), leg_length * height)
+  sketch.line(hip, knee, color)
+  sketch.line(knee, foot, color)
+  head
+}
+
+fn alarm_color(lean: F64) -> Color {
+  danger = lean.abs() / unicycle.max_lean
+  if danger < 0.3 { :usual } else if danger < 0.6 { :yellow } else { :red }
+}
+
+// The graph is magnified to show ordinary wobbles, so the last moments of a fall go off its edge.
+const graphed_lean = 0.5 * unicycle.max_lean
+
+// Graphs the lean over the latest steps, with one dot across for each.
+pub fn draw_wobble(edit frame: Frame, shown: Ride, tick: Size) {
+  var sketch = Sketch.new(frame.columns, frame.rows)
+  middle = sketch.height() / 2.0
+  var previous: Point? = none
+  for x, step in so_far(shown, tick).last_items(2 * frame.columns) {
+    lean = step.state.lean
+    point = Point { x: F64(x) + 0.5, y: middle + lean / graphed_lean * middle }
+    sketch.line(previous else point, point, alarm_color(lean))
+    previous = point
+  }
+
+  sketch.paint(edit frame)
+}
