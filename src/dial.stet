@@ -1,0 +1,62 @@
+// The dial's state. It knows nothing of the screen or the clock.
+import ./experiment { Outcome }
+import ./replay
+import ./tiles { SlotCount }
+import ./training { Settings, Trainer }
+
+// One position of the dial. It has an outcome once a rider of that size has finished training.
+pub data Notch { slot_count: SlotCount, outcome: Outcome? = none }
+
+pub type Dial {
+  // The largest table is first.
+  pub readonly notches: List<Notch>,
+  pub readonly position: Size = 0,
+  pub readonly trainer: Trainer,
+  pub readonly tick: Size = 0,
+  pub is_paused: Bool = false,
+} where position < notches.size
+
+pub fn Dial.new(settings: Settings) -> Dial {
+  Dial {
+    notches: experiment.halvings(settings.slot_count).map(slot_count => Notch { slot_count }),
+    trainer: Trainer.new(settings),
+  }
+}
+
+pub fn Dial.notch(self) -> read Notch { @notches[@position] }
+
+pub fn Dial.is_training(self) -> Bool { @notch().outcome is none }
+
+pub fn Dial.shrink(edit self) {
+  if @position + 1 < @notches.size { @turn_to(@position + 1) }
+}
+
+pub fn Dial.grow(edit self) {
+  if @position > 0 { @turn_to(@position - 1) }
+}
+
+// Each size gets a new rider. If this size already has an outcome, it's kept, since training again
+// would only repeat it.
+fn Dial.turn_to(edit self, position: Size) {
+  @position = position
+  @trainer = Trainer.new(Settings { ..@trainer.settings, slot_count: @notch().slot_count })
+  @is_paused = false
+  @rewind()
+}
+
+// Trains a little at a time, so that the caller can see to the keys in between.
+pub fn Dial.train(edit self, max_steps: Size) {
+  if not @is_training() { return }
+  @trainer.train(max_steps)
+  if @trainer.is_done() { @notches[@position].outcome = experiment.assess(@trainer) }
+}
+
+// Moves the replay on by one tick. It starts again after its end.
+pub fn Dial.play(edit self) {
+  outcome = @notch().outcome else return
+  if not @is_paused {
+    @tick = (@tick + 1) % replay.tick_count(outcome.score.typical)
+  }
+}
+
+pub fn Dial.rewind(edit self) { @tick = 0 }
