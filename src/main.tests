@@ -1,5 +1,5 @@
 // These tests run the real main on a simulated machine.
-import server/scenarios { CommandResult, run_command }
+import server/scenarios { CommandResult, becomes_true, run_command, start_command }
 
 fn with_tool(scene: fn()) { scenarios.run(main, autostart: false, scene) }
 
@@ -28,5 +28,22 @@ test "a setting that's out of range is refused" with scenarios {
     expect result.exit_code == 2
       and result.stdout == ""
       and result.stderr.contains(option.cut(' ').0)
+  })
+}
+
+test "the dial is the default, and ends with q or Ctrl-C" with scenarios {
+  (key, exit_code) = each(("q", 0), ("\x03", 130))
+  with_tool(() => {
+    process = start_command("--slots 8 --steps 100", has_terminal: true)
+    expect becomes_true(1s, () => process.terminal_output().contains("The median ride"))
+    process.type_text(key)
+    expect process.wait_for_exit(1s) == exit_code
+  })
+}
+
+test "with no terminal, the dial points to sweep" with scenarios {
+  with_tool(() => {
+    result = run_command("dial")
+    expect result.exit_code == 1 and result.stderr.contains("sweep")
   })
 }

@@ -1,0 +1,80 @@
+import ./training { Settings }
+
+const down = "\x1b[B"
+const up = "\x1b[A"
+
+// A Session runs the view with no terminal.
+type Screen { state: Dial, session: ui.Session }
+
+fn Screen.new(settings: Settings, size: (Int, Int) = (80, 24)) -> Screen {
+  Screen { state: Dial.new(settings), session: ui.Session.new(size) }
+}
+
+fn Screen.text(edit self) -> Text {
+  @session.render((edit provider) => with ui.View = edit provider { show(edit @state) }).text()
+}
+
+// Types the keys, lets this many ticks of the replay go by, and returns what's on the screen.
+fn Screen.after(edit self, keys: Str, ticks: Int) -> Text {
+  @session.send_keys(keys)
+  for _ in 0..ticks {
+    _ = @text()
+    @session.advance(50ms)
+  }
+
+  @text()
+}
+
+const quick = Settings { slot_count: 64, steps: 200, seed: 1 }
+
+test "it trains, and then shows the balancing time, the crowding and the replay" {
+  var screen = Screen.new(quick)
+  expect screen.text().contains("Training a new rider")
+
+  text = screen.after("", 1)
+  outcome = experiment.run(quick)
+  expect text.contains("64 slots in 256 B")
+  expect text.contains(
+    "Upright   {outcome.score.mean_seconds.to_fixed(1)} s on average, 0% last 60 s"
+  )
+  expect text.contains("% of {outcome.crowding.pairs.with_commas()} tile-action pairs")
+  expect text.contains("at most {outcome.crowding.worst}")
+  expect screen.after("", 9).contains("The median ride: 0.5 of")
+}
+
+test "the arrows turn the dial" {
+  var screen = Screen.new(quick)
+  training = screen.after(down, 0)
+  expect training.contains("Training") and training.contains(">       32 ·")
+  expect screen.after("", 1).contains("╭ 32 slots in 128 B")
+  expect screen.after(up, 1).contains("╭ 64 slots in 256 B")
+}
+
+test "p pauses the replay, and r starts it again" {
+  var screen = Screen.new(quick)
+  _ = screen.after("", 10)
+  paused = screen.after("p", 0)
+  expect paused.contains("ride: 0.5 of") and paused.contains("paused")
+  expect screen.after("", 5) == paused
+  expect screen.after("pr", 3).contains("ride: 0.2 of")
+}
+
+test "the chosen size stays in sight on a short screen" {
+  var screen = Screen.new(Settings { slot_count: 65_536, steps: 0, seed: 1 }, (80, 10))
+  expect screen.text().contains(">   65,536")
+  expect screen.after(down.repeat(30), 0).contains(">        1")
+}
+
+test "the bar of slots is in proportion" {
+  crowd = Crowding { pairs: 8, empty_slots: 4, private_slots: 3, shared_slots: 1, worst: 5 }
+  expect slot_bar(crowd, 16).map(run => run.text).join("") == "░░░░░░░░▒▒▒▒▒▒██"
+  expect slot_legend(crowd).map(run => run.text).join("")
+    == "░ 50% empty  ▒ 37% one pair  █ 12% shared"
+}
+
+type Side = Int where 1 <= it <= 100
+
+test "the screen can be any size" (columns: Side, rows: Side) {
+  var screen = Screen.new(quick, (columns, rows))
+  _ = screen.after("", 3)
+}
