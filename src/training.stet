@@ -36,6 +36,8 @@ pub type Trainer {
   practice: Practice,
   census: Census,
 }
+  // Every slot that the trainer remembers is inside its table.
+  claim @learned.covers_trail(@recent) and @learned.covers(@practice.next.slots)
 
 pub fn Trainer.new(settings: Settings) -> Trainer uses nothing {
   learned = Weights.new(settings.slot_count)
@@ -81,6 +83,8 @@ inline fn Trainer.step(edit self) {
 
 // Moves the value of the action that was just taken toward the target.
 inline fn Trainer.learn(edit self, taken: Choice, target: Int) {
+  proved require @learned.covers(taken.slots)
+
   // taken.value is out of date, since there's been an update since it was chosen.
   error = target - @learned.sum(taken.slots)
   remaining = F64(@settings.steps - @steps_done) / F64(@settings.steps)

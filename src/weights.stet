@@ -21,8 +21,18 @@ pub fn Weights.new(slot_count: SlotCount) -> Weights {
 
 pub inline fn Weights.slot_count(self) -> SlotCount { @values.size }
 
+pub spec fn Weights.covers(self, slots: Slots) -> Bool {
+  every slot in slots { slot < @values.size }
+}
+
+pub spec fn Weights.covers_trail(self, recent: Trail) -> Bool {
+  every age in 0..recent.size { @covers(recent.at(age)) }
+}
+
 // A slot that's listed twice counts twice.
 pub inline fn Weights.sum(self, slots: Slots) -> Int {
+  proved require @covers(slots)
+
   var total = 0
   for slot in slots { total += @values[slot] }
   total
@@ -31,6 +41,7 @@ pub inline fn Weights.sum(self, slots: Slots) -> Int {
 // Adds `change` to the weight of each of the latest step's tiles, and less to those of older steps.
 // A slot gets a share for every tile that's in it.
 pub inline fn Weights.update(edit self, recent: Trail, change: i32) {
+  proved require @covers_trail(recent)
   claim @values.size == old @values.size
 
   // Only the weights of recently active tiles change.
