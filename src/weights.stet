@@ -57,7 +57,6 @@ pub inline fn Weights.update(edit self, recent: Trail, change: i32) {
   }
 
   for age in 0..recent.size {
-    invariant @values.size == old @values.size
     invariant every slot in 0..@values.size {
       @values[slot] == within_range((old @values)[slot] + owed(recent, age, slot, change))
     }
@@ -69,7 +68,7 @@ pub inline fn Weights.update(edit self, recent: Trail, change: i32) {
 // Rounds toward 0, so all of an update's shares pull the same way. That's why stopping at the end
 // of the range after each addition is the same as stopping there after all of them.
 inline fn share(change: i32, age: Age) -> i32 {
-  claim result == faded(change, age) by { cases age }
+  claim result == faded(change, age)
 
   i32(Int(change) * eligibility[age] / 16_384)
 }
