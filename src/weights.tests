@@ -1,5 +1,3 @@
-import arrays
-
 fn trail_of(steps: [Slots]) -> Trail {
   var recent = Trail.new()
   for slots in steps { recent.push(slots) }
@@ -29,7 +27,8 @@ test "updates agree with the slow calculation" (slot_count: FewSlots, steps: Lis
   for step in steps {
     match step {
       :activate(picks) => {
-        slots = arrays.map(picks, pick => u32(Int(pick) % slot_count))
+        var slots = [u32(0); 8]
+        for grid, pick in picks { slots[grid] = u32(Int(pick) % slot_count) }
         recent.push(slots)
         history.push(slots)
         expect weights.sum(slots) == slots.sum(slot => expected[slot])
