@@ -11,3 +11,15 @@
 4. An update agrees with the slow, obvious calculation, even when several tiles share a slot.
 5. The same seed and settings reproduce the same ride.
 6. Training manages millions of steps in seconds, and allocates nothing for a step.
+
+## Other rules
+- A table can have any size from 1 up. The dial and the sweep start at `--slots`, and halve it,
+  rounding down, until they reach 1.
+- Each size trains a new rider from nothing, with the same seed, and faces the same 100 test rides.
+  Going back to a size that has finished training shows its earlier result. Leaving a size before it
+  finishes discards that training.
+- The replay is the test ride of median length, at real speed, and it loops. The last of a fall is
+  drawn for show, and isn't counted as time upright.
+- The memory that's shown is the weight table's alone, at four bytes a slot.
+- Percentages are rounded down, so 100% means all.
+- The exit code is 2 for a bad option, 1 if the dial has no terminal, and 130 after Ctrl-C.
