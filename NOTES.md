@@ -13,7 +13,7 @@
 6. Training manages millions of steps in seconds, and allocates nothing for a step.
 
 ## Other rules
-- A table can have any size from 1 up. The dial and the sweep start at `--slots`, and halve it,
+- A size needn't be a power of two. The dial and the sweep start at `--slots`, and halve it,
   rounding down, until they reach 1.
 - Each size trains a new rider from nothing, with the same seed, and faces the same 100 test rides.
   Going back to a size that has finished training shows its earlier result. Leaving a size before it

@@ -15,7 +15,7 @@ Here are some rows of `sweep`. Nearly every tile can share its slot before the r
 
      slots     memory  pairs/slot  colliding  finished  upright
     65,536  256.0 KiB         0.3        23%       95%   58.2 s  ███████████████████▌
-     8,192   32.0 KiB         2.4        91%       97%   59.5 s  ███████████████████▉
+     8,192   32.0 KiB         2.4        90%       97%   59.5 s  ███████████████████▉
      4,096   16.0 KiB         5.3        99%       75%   54.1 s  ██████████████████▏
      1,024    4.0 KiB        20.0       100%        2%   18.9 s  ██████▍
        256    1.0 KiB        69.9       100%        0%    4.1 s  █▍
@@ -30,7 +30,7 @@ lasts 1.3 s.
 | unicycle.stet | Twenty times a second, the rider pedals forward, pedals backward or coasts. It sways and hiccups at random, and falls by leaning too far or by leaving the stage. |
 | tiles.stet | Eight offset grids cover lean, rate of lean, speed and position. Each active tile is hashed with the action to a slot. |
 | weights.stet, trail.stet | The table, and the update. It goes to the tiles of the last eight steps, and fades by a quarter for each step back. |
-| policy.stet, training.stet | Sarsa(λ), whose only feedback is a penalty for a fall. It takes about 8 million steps a second on one core. |
+| policy.stet, training.stet | Sarsa(λ), whose only feedback is a penalty for a fall. It takes about 7 million steps a second on one core. |
 | ride.stet, crowding.stet, experiment.stet | Measuring a rider |
 | dial.stet, view.stet, replay.stet, sketch.stet, report.stet | Showing it |
 
