@@ -23,19 +23,22 @@ pub data Crowding {
   worst: Size,
 }
 
+// Sorting brings a slot's pairs together, with no need for a count for every slot of a large table.
 pub fn Census.crowding(self, slot_count: SlotCount) -> Crowding {
-  var loads = List.filled(slot_count, 0)
+  var slots = List<u32>()
   for pair, is_tried in @is_tried {
-    if is_tried { loads[tiles.slot_of(u32(pair), slot_count)] += 1 }
+    if is_tried { slots.push(tiles.slot_of(u32(pair), slot_count)) }
   }
 
-  Crowding {
-    pairs: loads.sum(),
-    empty_slots: loads.count(load => load == 0),
-    private_slots: loads.count(load => load == 1),
-    shared_slots: loads.count(load => load > 1),
-    worst: loads.max() else panic("a table has at least one slot"),
+  slots.sort()
+  var private_slots = 0, shared_slots = 0, worst = 0
+  for occupants in slots.chunks_by(slot => slot) {
+    if occupants.size == 1 { private_slots += 1 } else { shared_slots += 1 }
+    worst = max(worst, occupants.size)
   }
+
+  empty_slots = slot_count - private_slots - shared_slots
+  Crowding { pairs: slots.size, empty_slots, private_slots, shared_slots, worst }
 }
 
 pub fn Crowding.slot_count(self) -> Int { @empty_slots + @private_slots + @shared_slots }

@@ -1,5 +1,5 @@
 // Test rides, in which the rider does the best that it knows and learns nothing.
-import random
+import random { Rng }
 import ./policy
 import ./tiles
 import ./unicycle { Fall, Lurch, Pedal, Unicycle }
@@ -16,18 +16,31 @@ pub data Frame { pedal: Pedal, is_hiccup: Bool, state: Unicycle }
 
 pub type Ride { pub readonly frames: List<Frame> } where 1 <= frames.size <= max_steps
 
+// A test ride that's under way.
+type Attempt { number: Size, rng: Rng, state: Unicycle, steps: Size = 0 }
+
 // A seed and a number fix the start and every lurch, so each size of table faces the same trials.
 // The seed's stream 0 is kept for training.
-pub fn Ride.record(learned: Weights, seed: u64, number: Size) -> Ride uses nothing {
+fn Attempt.start(seed: u64, number: Size) -> Attempt {
   var rng = random.stream(seed, number + 1)
-  var state = Unicycle.mount(edit rng), frames = List<Frame>()
-  loop {
-    pedal = policy.best(learned, tiles.active_tiles(state)).pedal
-    lurch = Lurch.draw(edit rng)
-    state.step(pedal, lurch)
-    frames.push(Frame { pedal, is_hiccup: lurch.is_hiccup, state })
-    if state.fall() is not none or frames.size == max_steps { return Ride { frames } }
-  }
+  state = Unicycle.mount(edit rng)
+  Attempt { number, rng, state }
+}
+
+fn Attempt.is_over(self) -> Bool { @state.fall() is not none or @steps == max_steps }
+
+inline fn Attempt.step(edit self, learned: Weights) -> Frame {
+  pedal = policy.best(learned, tiles.active_tiles(@state)).pedal
+  lurch = Lurch.draw(edit @rng)
+  @state.step(pedal, lurch)
+  @steps += 1
+  Frame { pedal, is_hiccup: lurch.is_hiccup, state: @state }
+}
+
+pub fn Ride.record(learned: Weights, seed: u64, number: Size) -> Ride uses nothing {
+  var attempt = Attempt.start(seed, number), frames = List<Frame>()
+  while not attempt.is_over() { frames.push(attempt.step(learned)) }
+  Ride { frames }
 }
 
 pub fn Ride.fall(self) -> Fall? { @frames[@frames.size - 1].state.fall() }
@@ -44,13 +57,24 @@ pub data Score {
   typical: Ride,
 }
 
+// Only the median ride is shown, so it's ridden again to record it.
 pub fn score(learned: Weights, seed: u64) -> Score uses nothing {
-  rides = List
-    .filled_by(test_ride_count, number => Ride.record(learned, seed, number))
-    .sorted_by(ride => ride.frames.size)
+  var attempts = List.filled_by(test_ride_count, number => Attempt.start(seed, number))
+  finish_all(edit attempts, learned)
+  attempts.sort_by(attempt => attempt.steps)
   Score {
-    mean_seconds: seconds_in(rides.sum(ride => ride.frames.size)) / F64(test_ride_count),
-    completed: rides.count(ride => ride.fall() is none),
-    typical: rides[test_ride_count / 2],
+    mean_seconds: seconds_in(attempts.sum(attempt => attempt.steps)) / F64(test_ride_count),
+    completed: attempts.count(attempt => attempt.state.fall() is none),
+    typical: Ride.record(learned, seed, attempts[test_ride_count / 2].number),
+  }
+}
+
+// A ride's step has to wait for the one before it. With the rides taking turns, the processor can
+// work on several steps at once.
+simd fn finish_all(edit attempts: [Attempt], learned: Weights) {
+  while not attempts.all(attempt => attempt.is_over()) {
+    for edit attempt in attempts {
+      if not attempt.is_over() { _ = attempt.step(learned) }
+    }
   }
 }
