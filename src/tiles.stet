@@ -21,39 +21,80 @@ const covered_speed = 4.0
 pub const max_slots = 1 << 20
 pub type SlotCount = Int where 1 <= it <= max_slots
 
-// Each of these has one item for each grid. Tiles are numbered across all of the grids.
-pub type Tiles = [u32; grid_count]
+// Each pair has its own number. A tile's pairs are numbered together, and it's known by its first.
+pub type Pair = u32 where it < pair_count
+pub type Tile = u32 where it <= pair_count - pedal_count
+
+// One tile from each grid.
+pub type Tiles = [Tile; grid_count]
 pub type Slots = [u32; grid_count]
 
-pub inline fn active_tiles(state: Unicycle) -> Tiles uses nothing {
-  lean = notch(state.lean, unicycle.max_lean)
-  lean_rate = notch(state.lean_rate, covered_lean_rate)
-  speed = notch(state.speed, covered_speed)
-  position = notch(state.position, unicycle.max_position)
+// A state's place in the grids: the notches of its four measurements, packed into six bits each so
+// that one addition offsets all of them.
+pub type Place = u32 where it < 1 << grid_shift
 
-  // Each measurement has its own odd stride, so that the grids don't line up along the diagonal.
-  var tiles = [u32(0); grid_count]
+// The top three bits of an offset notch are a tile's coordinate. These positions let two shifts
+// interleave the coordinates as a tile's number has them: grid, lean, lean rate, speed, position.
+const position_shift = 0
+const lean_rate_shift = 6
+const speed_shift = 15
+const lean_shift = 21
+const grid_shift = 27
+const coordinate_bits = pack(0x38, 0x38, 0x38, 0x38) | (7 << grid_shift)
+
+type Notch = u32 where it < 64
+type Offset = u32 where it < 1 << 30
+
+inline fn pack(lean: Notch, lean_rate: Notch, speed: Notch, position: Notch) -> Place {
+  (lean << lean_shift)
+    | (lean_rate << lean_rate_shift)
+    | (speed << speed_shift)
+    | (position << position_shift)
+}
+
+const grid_offsets = make_grid_offsets()
+
+// Each measurement has its own odd stride, so that the grids don't line up along the diagonal.
+fn make_grid_offsets() -> [Offset; grid_count] {
+  var offsets = [Offset(0); grid_count]
   for index in 0..grid_count {
     grid = u32(index)
-    var tile = grid
-    tile = tile * tiles_per_side + coordinate(lean, grid)
-    tile = tile * tiles_per_side + coordinate(lean_rate, 3 * grid)
-    tile = tile * tiles_per_side + coordinate(speed, 5 * grid)
-    tiles[index] = tile * tiles_per_side + coordinate(position, 7 * grid)
+    offsets[index] = (grid << grid_shift)
+      | pack(grid, 3 * grid % grid_count, 5 * grid % grid_count, 7 * grid % grid_count)
+  }
+
+  offsets
+}
+
+pub inline fn place_of(state: Unicycle) -> Place uses nothing {
+  pack(
+    notch(state.lean, unicycle.max_lean),
+    notch(state.lean_rate, covered_lean_rate),
+    notch(state.speed, covered_speed),
+    notch(state.position, unicycle.max_position),
+  )
+}
+
+// Finds a measurement's place in -limit..limit, in eighths of a tile. The rest is done in integers.
+inline fn notch(measurement: F64, limit: F64) -> Notch {
+  notches_per_unit = F64(notch_count / 2) / limit
+  u32(i32(((measurement + limit) * notches_per_unit).to_int_clamped(0, notch_count - 1)))
+}
+
+pub inline fn tiles_at(place: Place) -> Tiles uses nothing {
+  var tiles = [Tile(0); grid_count]
+  for grid in 0..grid_count {
+    coordinates = (place + grid_offsets[grid]) & coordinate_bits
+    number = ((coordinates >> 3) | (coordinates >> 15)) & (grid_count * tiles_per_grid - 1)
+    tiles[grid] = number + (number << 1)  // That's times pedal_count, with no slow multiplication.
   }
 
   tiles
 }
 
-// Finds a measurement's place in -limit..limit, in eighths of a tile. The rest is done in integers.
-inline fn notch(measurement: F64, limit: F64) -> u32 {
-  u32(((measurement / limit + 1.0) * F64(notch_count / 2)).to_int_clamped(0, notch_count - 1))
-}
+pub inline fn active_tiles(state: Unicycle) -> Tiles uses nothing { tiles_at(place_of(state)) }
 
-inline fn coordinate(place: u32, offset: u32) -> u32 { (place + offset % grid_count) / grid_count }
-
-// Gives each pair of a tile and an action its own number, below pair_count.
-pub inline fn pair_of(tile: u32, pedal: Pedal) -> u32 { tile * pedal_count + u32(Int(pedal)) }
+pub inline fn pair_of(tile: Tile, pedal: Pedal) -> Pair { tile + u32(Int(pedal)) }
 
 pub inline fn slots_of(tiles: Tiles, pedal: Pedal, slot_count: SlotCount) -> Slots uses nothing {
   claim every slot in result { slot < slot_count }

@@ -1,3 +1,5 @@
+import ./plain
+
 // The plain version works in tiles and floats, and knows nothing of notches.
 fn plain_tile(state: Unicycle, grid: Int) -> Int {
   var tile = grid
@@ -29,7 +31,29 @@ test "the active tiles are those of the plain version" (a: i8, b: i8, c: i8, d: 
     position: F64(d) / 16.0,
   }
 
-  for grid, tile in active_tiles(state) { expect tile == plain_tile(state, grid) }
+  for grid, tile in active_tiles(state) { expect tile == 3 * plain_tile(state, grid) }
+}
+
+fn expect_unpacked_tiles(state: Unicycle) {
+  expect active_tiles(state)[..].map(tile => tile / 3) == plain.active_tiles(state)
+}
+
+test "any state has the tiles that it has with no packing" (state: Unicycle) {
+  expect_unpacked_tiles(state)
+}
+
+test "so does a state that's a rounding error away from a notch's edge" {
+  for edge in -29..=29 {
+    for hairs in -4..=4 {
+      part = F64(edge) / 28.0 + F64(hairs) * F64.epsilon() / 4.0
+      expect_unpacked_tiles(Unicycle {
+        lean: 0.5 * part,
+        lean_rate: -2.0 * part,
+        speed: 4.0 * part,
+        position: -4.0 * part,
+      })
+    }
+  }
 }
 
 test "near states share most of their tiles, and distant ones share none" {
@@ -45,7 +69,7 @@ test "any state has a tile in each grid, and slots inside the table" (
 ) {
   tiles = active_tiles(state)
   for grid, tile in tiles {
-    expect tile / tiles_per_grid == grid and pair_of(tile, pedal) < pair_count
+    expect tile / 3 / tiles_per_grid == grid and pair_of(tile, pedal) < pair_count
   }
 
   expect slots_of(tiles, pedal, slot_count).all(slot => slot < slot_count)
@@ -59,7 +83,7 @@ test "a measurement that isn't finite is in an outermost tile" {
 test "no two pairs of a tile and an action have the same number" {
   var pairs = Set<u32>()
   for tile in 0..100 {
-    for pedal in Pedal.all { pairs.add(pair_of(u32(tile), pedal)) }
+    for pedal in Pedal.all { pairs.add(pair_of(u32(3 * tile), pedal)) }
   }
 
   expect pairs.size == 300
