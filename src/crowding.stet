@@ -1,7 +1,6 @@
 // Measures the collisions. This is the experimenter's notebook: the rider never reads it, so it
 // isn't counted in the rider's memory.
-import ./tiles { SlotCount, Tiles }
-import ./unicycle { Pedal }
+import ./tiles { Pair, SlotCount }
 
 // Which pairs of a tile and an action the rider has tried. Many are never reached, and those don't
 // crowd anything.
@@ -9,9 +8,7 @@ pub type Census { is_tried: List<Bool> } where is_tried.size == tiles.pair_count
 
 pub fn Census.new() -> Census { Census { is_tried: List.filled(tiles.pair_count, false) } }
 
-pub inline fn Census.record(edit self, active: Tiles, pedal: Pedal) {
-  for tile in active { @is_tried[tiles.pair_of(tile, pedal)] = true }
-}
+pub inline fn Census.record(edit self, pair: Pair) { @is_tried[pair] = true }
 
 pub data Crowding {
   pairs: Size,

@@ -1,9 +1,13 @@
-import ./unicycle { Unicycle }
+import ./unicycle { Pedal, Unicycle }
+
+fn record_step(edit census: Census, active: tiles.Tiles, pedal: Pedal) {
+  for tile in active { census.record(tiles.pair_of(tile, pedal)) }
+}
 
 test "a pair counts once, however often it's tried" {
   active = tiles.active_tiles(Unicycle {})
   var census = Census.new()
-  for pedal in [Pedal.coast, Pedal.forward, Pedal.coast] { census.record(active, pedal) }
+  for pedal in [Pedal.coast, Pedal.forward, Pedal.coast] { record_step(edit census, active, pedal) }
 
   roomy = census.crowding(tiles.max_slots)
   expect roomy.pairs == 16 and roomy.colliding_pairs() == 0 and roomy.worst == 1
@@ -23,7 +27,7 @@ test "it counts the slots that the rider really uses" (
   var census = Census.new(), occupants = Map<u32, Set<(u32, Pedal)>>()
   for (state, pedal) in tries {
     active = tiles.active_tiles(state)
-    census.record(active, pedal)
+    record_step(edit census, active, pedal)
     for grid, slot in tiles.slots_of(active, pedal, slot_count) {
       occupants.get_or_insert(slot, Set()).add((active[grid], pedal))
     }

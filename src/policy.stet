@@ -1,22 +1,22 @@
-// How the rider decides. The value of an action in a state is the sum of the weights in its slots.
-import ./tiles { Slots, Tiles }
+// How the rider decides.
 import ./unicycle { Pedal }
-import ./weights { Weights }
+import ./weights { Values }
 
-pub data Choice { active: Tiles, pedal: Pedal, slots: Slots, value: Int }
+pub data Choice { pedal: Pedal, value: Int }
 
-pub inline fn weigh(learned: Weights, active: Tiles, pedal: Pedal) -> Choice {
-  slots = tiles.slots_of(active, pedal, learned.slot_count())
-  Choice { active, pedal, slots, value: learned.sum(slots) }
+pub inline fn weigh(values: Values, pedal: Pedal) -> Choice {
+  value = match pedal {
+    :coast => values[0]
+    :backward => values[1]
+    :forward => values[2]
+  }
+
+  Choice { pedal, value }
 }
 
 // A tie goes to the earlier action, so a rider that knows nothing coasts.
-pub inline fn best(learned: Weights, active: Tiles) -> Choice {
-  var choice = weigh(learned, active, :coast)
-  for pedal in [Pedal.backward, Pedal.forward] {
-    other = weigh(learned, active, pedal)
-    if other.value > choice.value { choice = other }
-  }
-
-  choice
+pub inline fn best(values: Values) -> Choice {
+  first: Pedal = if values[1] > values[0] { :backward } else { :coast }
+  value = max(values[0], values[1])
+  Choice { pedal: if values[2] > value { :forward } else { first }, value: max(value, values[2]) }
 }

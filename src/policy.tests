@@ -1,14 +1,15 @@
-import ./trail { Trail }
+import ./tiles { Tiles }
 import ./unicycle { Unicycle }
+import ./weights { Weights }
 
 fn reward(edit learned: Weights, active: Tiles, pedal: Pedal, change: i32) {
-  var recent = Trail.new()
-  recent.push(weigh(learned, active, pedal).slots)
-  learned.update(recent, change)
+  _ = learned.start_ride(active)
+  _ = learned.take_step(active, pedal, active, _ => {})
+  learned.update(change)
 }
 
 test "a rider that knows nothing coasts" (state: Unicycle) {
-  expect best(Weights.new(100), tiles.active_tiles(state)).pedal == :coast
+  expect best(Weights.new(100).values(tiles.active_tiles(state))).pedal == :coast
 }
 
 test "the action with the highest value is chosen" {
@@ -19,6 +20,11 @@ test "the action with the highest value is chosen" {
     reward(edit learned, active, other, if other == pedal { -1 } else { -2 })
   }
 
-  expect best(learned, active)
-    == Choice { active, pedal, slots: tiles.slots_of(active, pedal, 65_536), value: -8 }
+  expect best(learned.values(active)) == Choice { pedal, value: -8 }
+  expect weigh(learned.values(active), pedal) == Choice { pedal, value: -8 }
+}
+
+test "a tie goes to the earlier action" {
+  values = [each(-1..=1), each(-1..=1), each(-1..=1), 2]
+  expect best(values) == weigh(values, Pedal.all.sorted_by(pedal => -values[Int(pedal)])[0])
 }

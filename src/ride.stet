@@ -30,7 +30,7 @@ fn Attempt.start(seed: u64, number: Size) -> Attempt {
 fn Attempt.is_over(self) -> Bool { @state.fall() is not none or @steps == max_steps }
 
 inline fn Attempt.step(edit self, learned: Weights) -> Frame {
-  pedal = policy.best(learned, tiles.active_tiles(@state)).pedal
+  pedal = policy.best(learned.values(tiles.active_tiles(@state))).pedal
   lurch = Lurch.draw(edit @rng)
   @state.step(pedal, lurch)
   @steps += 1

@@ -10,7 +10,7 @@ const tiles_per_side = 8
 const notch_count = (tiles_per_side - 1) * grid_count
 const tiles_per_grid = tiles_per_side * tiles_per_side * tiles_per_side * tiles_per_side
 
-const pedal_count = 3
+pub const pedal_count = 3
 pub const pair_count = grid_count * tiles_per_grid * pedal_count
 
 // Nothing limits these two in the physics, so the outermost tiles take in all that's beyond them.
@@ -23,7 +23,7 @@ pub type SlotCount = Int where 1 <= it <= max_slots
 
 // Each pair has its own number. A tile's pairs are numbered together, and it's known by its first.
 pub type Pair = u32 where it < pair_count
-pub type Tile = u32 where it <= pair_count - pedal_count
+pub type Tile = u32 where it <= pair_count - pedal_count and it % pedal_count == 0
 
 // One tile from each grid.
 pub type Tiles = [Tile; grid_count]

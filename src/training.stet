@@ -4,10 +4,9 @@ import random { Rng }
 import ./crowding { Census, Crowding }
 import ./policy { Choice }
 import ./ride
-import ./tiles { SlotCount }
-import ./trail { Trail }
+import ./tiles { SlotCount, Tiles }
 import ./unicycle { Lurch, Pedal, Unicycle }
-import ./weights { Weights }
+import ./weights { Values, Weights }
 
 // The penalty sets the scale of the fixed-point weights. One weight has room for 128 falls.
 const fall_value = -(1 << 24)
@@ -25,25 +24,21 @@ const exploration = 0.03
 pub data Settings { slot_count: SlotCount, steps: Size, seed: u64 }
 
 // A practice ride that's under way, and what the rider has decided to do next.
-type Practice { state: Unicycle, next: Choice, steps_taken: Size = 0 }
+type Practice { state: Unicycle, active: Tiles, pedal: Pedal, steps_taken: Size = 0 }
 
 pub type Trainer {
   pub readonly settings: Settings,
   pub readonly learned: Weights,
   pub readonly steps_done: Size = 0,
   rng: Rng,
-  recent: Trail,
   practice: Practice,
   census: Census,
 }
-  // Every slot that the trainer remembers is inside its table.
-  claim @learned.covers_trail(@recent) and @learned.covers(@practice.next.slots)
 
 pub fn Trainer.new(settings: Settings) -> Trainer uses nothing {
-  learned = Weights.new(settings.slot_count)
-  var rng = random.new(settings.seed)
-  practice = start_practice(learned, edit rng)
-  Trainer { settings, learned, rng, recent: Trail.new(), practice, census: Census.new() }
+  var learned = Weights.new(settings.slot_count), rng = random.new(settings.seed)
+  practice = start_practice(edit learned, edit rng)
+  Trainer { settings, learned, rng, practice, census: Census.new() }
 }
 
 pub fn Trainer.is_done(self) -> Bool { @steps_done == @settings.steps }
@@ -58,49 +53,47 @@ pub simd fn Trainer.train(edit self, max_steps: Size) uses nothing {
 }
 
 inline fn Trainer.step(edit self) {
-  taken = @practice.next
-  @recent.push(taken.slots)
-  @census.record(taken.active, taken.pedal)
-  @practice.state.step(taken.pedal, Lurch.draw(edit @rng))
+  @practice.state.step(@practice.pedal, Lurch.draw(edit @rng))
   @practice.steps_taken += 1
 
   has_fallen = @practice.state.fall() is not none
-  if has_fallen {
-    @learn(taken, fall_value)
-  } else {
-    @practice.next = decide(@learned, @practice.state, edit @rng)
-    @learn(taken, @practice.next.value * discount_percent / 100)
+  active = tiles.active_tiles(@practice.state)
+  values =
+    @learned.take_step(@practice.active, @practice.pedal, active, pair => @census.record(pair))
+  @practice.active = active
+  var target = fall_value
+  if not has_fallen {
+    next = decide(values, edit @rng)
+    @practice.pedal = next.pedal
+    target = next.value * discount_percent / 100
   }
+
+  @learn(target - values[3])
 
   // A good rider is stopped after a minute, with no penalty, so that it practices starting too.
   if has_fallen or @practice.steps_taken == ride.max_steps {
-    @recent.clear()
-    @practice = start_practice(@learned, edit @rng)
+    @practice = start_practice(edit @learned, edit @rng)
   }
 
   @steps_done += 1
 }
 
-// Moves the value of the action that was just taken toward the target.
-inline fn Trainer.learn(edit self, taken: Choice, target: Int) {
-  proved require @learned.covers(taken.slots)
-
-  // taken.value is out of date, since there's been an update since it was chosen.
-  error = target - @learned.sum(taken.slots)
+// Corrects part of the error in the value of the action that was just taken.
+inline fn Trainer.learn(edit self, error: Int) {
   remaining = F64(@settings.steps - @steps_done) / F64(@settings.steps)
   change = F64(error) * (first_learning_rate / F64(tiles.grid_count) * remaining)
 
   // An error is at most 16 times the largest weight, and a change is at most a 40th of an error.
-  @learned.update(@recent, i32(change.to_int() else panic("a change is finite")))
+  @learned.update(i32(change.to_int() else panic("a change is finite")))
 }
 
-fn start_practice(learned: Weights, edit rng: Rng) -> Practice {
+simd fn start_practice(edit learned: Weights, edit rng: Rng) -> Practice {
   state = Unicycle.mount(edit rng)
-  Practice { state, next: decide(learned, state, edit rng) }
+  active = tiles.active_tiles(state)
+  Practice { state, active, pedal: decide(learned.start_ride(active), edit rng).pedal }
 }
 
-inline fn decide(learned: Weights, state: Unicycle, edit rng: Rng) -> Choice {
-  active = tiles.active_tiles(state)
-  if not rng.chance(exploration) { return policy.best(learned, active) }
-  policy.weigh(learned, active, Pedal.all[rng.below(Pedal.all.size)])
+inline fn decide(values: Values, edit rng: Rng) -> Choice {
+  if not rng.chance(exploration) { return policy.best(values) }
+  policy.weigh(values, Pedal.all[rng.below(Pedal.all.size)])
 }

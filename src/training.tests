@@ -44,7 +44,7 @@ test "another seed gives another rider" {
 fn expect_plain_rider(settings: Settings) {
   trainer = trained(settings)
   expected = plain.train(settings)
-  for slot, value in expected.values { expect trainer.learned.sum([u32(slot); 8]) == 8 * value }
+  for slot, value in expected.values { expect trainer.learned.at(u32(slot)) == value }
   expect trainer.crowding() == expected.crowding()
 
   score = ride.score(trainer.learned, settings.seed)

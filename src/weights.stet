@@ -3,102 +3,236 @@
 // Weights are fixed-point integers. Their sums don't depend on the order of the additions, so an
 // update equals the slow calculation exactly. A crowded table can make learning diverge, and then a
 // weight stops at the end of its range.
-import ./tiles { SlotCount, Slots }
-import ./trail { Age, Trail }
+//
+// An update reaches 64 tiles, and writing to them all would take most of training's time. So it
+// only adds to the earnings of the trail's eight steps, and a step pays those into its cells once,
+// as it drops off. Until then, a cell counts how many of each step's tiles are in it:
+//
+//     weight = what's been paid in + the sum of (count * earnings) over the trail's seats
+import hint
+import ./directory { Cell, Cells, Directory, no_cell, words_per_cell }
+import ./tiles { Pair, SlotCount, Tiles }
+import ./trail { Age, Seat, Trail }
+import ./unicycle { Pedal }
 
 pub const bytes_per_slot = 4
 
-// Each step's share of an update is three quarters of the next one's. These are in 16,384ths.
-const eligibility = [16_384, 12_288, 9216, 6912, 5184, 3888, 2916, 2187]
+// A cell's words, or the sum of up to eight cells'. The first is what's been paid in, in two's
+// complement, and the second has a byte for each seat's count. Words are added modulo 2^64, so that
+// one vector instruction can pay in a negative amount and lower a count.
+type Words = [u64; words_per_cell]
 
-pub type Weights { values: List<i32> } where 1 <= values.size <= tiles.max_slots
+// This is no_cell's weight. It's so large that a sum shows whether any of its tiles had no cell.
+const missing = 1 << 50
+
+// An update adds less than this many times its change to a weight, even if every tile is there.
+const max_gain = 29
+
+// What each action is worth in a state, in the order of Pedal.all, and then the step that led
+// there.
+pub type Values = [Int; 4]
+
+pub type Weights {
+  places: Directory,
+  words: List<u64>,
+  recent: Trail,
+  // Every weight is at least this far from the ends of its range.
+  headroom: Size,
+} where words.size == directory.max_words
 
 pub fn Weights.new(slot_count: SlotCount) -> Weights {
   claim result.slot_count() == slot_count
 
-  Weights { values: List.filled(slot_count, i32(0)) }
+  var words = List.filled(directory.max_words, u64(0))
+  words[no_cell] = missing
+  words[no_cell + 1] = tiles.grid_count * 0x0101_0101_0101_0101  // It fills every seat at first.
+  Weights {
+    places: Directory.new(slot_count),
+    words,
+    recent: Trail.new(),
+    headroom: i32.max_value(),
+  }
 }
 
-pub inline fn Weights.slot_count(self) -> SlotCount { @values.size }
+pub inline fn Weights.slot_count(self) -> SlotCount { @places.slot_count }
 
-pub spec fn Weights.covers(self, slots: Slots) -> Bool {
-  every slot in slots { slot < @values.size }
+pub fn Weights.at(self, slot: u32) -> Int {
+  cell = @places.find(slot)
+  if cell == no_cell { 0 } else { @weight_in(cell) }
 }
 
-pub spec fn Weights.covers_trail(self, recent: Trail) -> Bool {
-  every age in 0..recent.size { @covers(recent.at(age)) }
+inline fn Weights.weight_in(self, cell: Cell) -> Int {
+  Int.wrap(@words[cell]) + @sum_over_seats(cell, seat => Int(@recent.earnings[seat]))
 }
 
-// A slot that's listed twice counts twice.
-pub inline fn Weights.sum(self, slots: Slots) -> Int {
-  proved require @covers(slots)
-
+// Adds up a seat's amount for each of its step's tiles that's in this cell.
+inline fn Weights.sum_over_seats(self, cell: Cell, amount: fn(Seat) -> Int) -> Int {
+  counts = @words[cell + 1]
+  if counts == 0 { return 0 }
   var total = 0
-  for slot in slots { total += @values[slot] }
+  for seat in 0..trail.max_steps { total += Int((counts >> (8 * seat)) & 0xff) * amount(seat) }
   total
+}
+
+// The value of an action is the sum of the weights in its slots. A shared slot counts each time.
+pub inline fn Weights.values(self, active: Tiles) -> Values {
+  values = @values_from_cells(active, [0, 0])
+  if values[0] < missing / 2 { values } else { @values_from_slots(active, 0) }
+}
+
+// Starts a ride at these tiles. Later updates don't reach the steps before it.
+pub inline fn Weights.start_ride(edit self, active: Tiles) -> Values {
+  @recent.clear()
+  @places.add_tiles(active)
+  @values_from_cells(active, [0, 0])
+}
+
+// Adds a step to the trail, and tells `on_pair` each of its pairs. The step has to be from the
+// tiles that the last one led to, or where the ride started. No weight changes.
+pub inline fn Weights.take_step(
+  edit self,
+  from: Tiles,
+  pedal: Pedal,
+  to: Tiles,
+  on_pair: fn(Pair),
+) -> Values {
+  var taken = [u64(0); words_per_cell]
+  for grid in 0..tiles.grid_count {
+    pair = tiles.pair_of(from[grid], pedal)
+    on_pair(pair)
+    cell = @places.cell_of(pair)
+    @recent.upcoming()[grid] = cell
+    @add_cell_to(edit taken, cell)
+  }
+
+  values = @values_from_cells(to, taken)
+  @advance()
+  if values[0] < missing / 2 { return values }
+  hint.cold_path()
+  @places.add_tiles(to)
+  @values_from_slots(to, values[3])
+}
+
+fn Weights.values_from_slots(self, active: Tiles, taken: Int) -> Values {
+  var values = [0, 0, 0, taken]
+  for pedal in Pedal.all {
+    for slot in tiles.slots_of(active, pedal, @slot_count()) { values[Int(pedal)] += @at(slot) }
+  }
+
+  values
+}
+
+inline fn Weights.values_from_cells(self, active: Tiles, upcoming: Words) -> Values {
+  var coast = [u64(0); 2], backward = [u64(0); 2], forward = [u64(0); 2]
+  for tile in active {
+    @add_cell_to(edit coast, @places.cell_of(tiles.pair_of(tile, :coast)))
+    @add_cell_to(edit backward, @places.cell_of(tiles.pair_of(tile, :backward)))
+    @add_cell_to(edit forward, @places.cell_of(tiles.pair_of(tile, :forward)))
+  }
+
+  paid = [coast[0], backward[0], forward[0], upcoming[0]]
+  counts = [coast[1], backward[1], forward[1], upcoming[1]]
+
+  // Each sum has two lanes, with four seats in each. A count is at most 64, so it has seven bits.
+  var halves = [u32(0); 8], unpaid = [i32(0); 8]
+  for lane in 0..8 {
+    halves[lane] = u32.wrap(counts[lane / 2] >> (32 * (lane % 2)))
+  }
+
+  for byte in 0..4 {
+    for lane in 0..8 {
+      count = i32((halves[lane] >> (8 * byte)) & 0x7f)
+      unpaid[lane] += count * @recent.earnings[byte + 4 * (lane % 2)]
+    }
+  }
+
+  var values = [0; 4]
+  for k in 0..4 {
+    values[k] = Int.wrap(paid[k] +% u64.wrap(Int(unpaid[2 * k] + unpaid[2 * k + 1])))
+  }
+
+  values
+}
+
+inline fn Weights.add_cell_to(self, edit sum: Words, cell: Cell) {
+  for k in 0..words_per_cell { sum[k] = sum[k] +% @words[Int(cell) + k] }
+}
+
+inline fn add_to_each(edit words: [u64], cells: Cells, amount: Words) {
+  require words.size == directory.max_words
+
+  for cell in cells {
+    var sum = amount
+    for k in 0..words_per_cell { sum[k] = sum[k] +% words[Int(cell) + k] }
+    for k in 0..words_per_cell { words[Int(cell) + k] = sum[k] }
+  }
+}
+
+// Adds the upcoming step to the trail, in the oldest one's seat. No weight changes.
+inline fn Weights.advance(edit self) {
+  oldest: Age = trail.max_steps - 1
+  seat = @recent.seat(oldest)
+  one_tile = u64(1) << (8 * seat)
+  earnings = u64.wrap(Int(@recent.earnings[seat]))
+  add_to_each(edit @words, @recent.at(oldest), [earnings, 0 -% one_tile])
+  add_to_each(edit @words, @recent.upcoming(), [0, one_tile])
+  @recent.advance()
 }
 
 // Adds `change` to the weight of each of the latest step's tiles, and less to those of older steps.
 // A slot gets a share for every tile that's in it.
-pub inline fn Weights.update(edit self, recent: Trail, change: i32) {
-  proved require @covers_trail(recent)
-  claim @values.size == old @values.size
-
+pub inline fn Weights.update(edit self, change: i32) {
   // Only the weights of recently active tiles change.
-  claim every slot in 0..@values.size {
-    if every age in 0..recent.size { not recent.at(age).has(u32(slot)) } {
-      @values[slot] == (old @values)[slot]
+  tested claim every slot in 0..@slot_count() {
+    if every age in 0..@recent.size { @tiles_in(slot, age) == 0 } {
+      @at(u32(slot)) == (old self).at(u32(slot))
     }
   }
 
   // Every weight ends up as the slow calculation says.
-  claim every slot in 0..@values.size {
-    @values[slot] == within_range((old @values)[slot] + owed(recent, recent.size, slot, change))
+  tested claim every slot in 0..@slot_count() {
+    @at(u32(slot)) == within_range((old self).at(u32(slot)) + @owed(slot, @recent.size, change))
   }
 
-  for age in 0..recent.size {
-    invariant every slot in 0..@values.size {
-      @values[slot] == within_range((old @values)[slot] + owed(recent, age, slot, change))
-    }
-
-    add_to_each(edit @values, recent.at(age), share(change, age))
+  size = Int(change).abs()
+  if size <= trail.max_change and max_gain * size <= @headroom and @recent.earn(change) {
+    @headroom -= max_gain * size
+  } else {
+    hint.cold_path()
+    @update_each_cell(change)
   }
 }
 
-// Rounds toward 0, so all of an update's shares pull the same way. That's why stopping at the end
-// of the range after each addition is the same as stopping there after all of them.
-inline fn share(change: i32, age: Age) -> i32 {
-  claim result == faded(change, age)
-
-  i32(Int(change) * eligibility[age] / 16_384)
-}
-
-// These additions have to be made one at a time. A vector's would all read the weights first, and
-// then lose all but one of the writes to a shared slot.
-inline fn add_to_each(edit values: [i32], slots: Slots, amount: i32) {
-  claim every slot in 0..values.size {
-    values[slot] == within_range((old values)[slot] + tiles_in(slots, slot) * amount)
+// Pays an update in at once, and stops each weight at the end of its range. This is for a table
+// that may be diverging. Any other comes here once in thousands of steps, to measure its headroom.
+fn Weights.update_each_cell(edit self, change: i32) {
+  var largest = 0
+  for index in words_per_cell..=Int(@places.last_cell) by words_per_cell {
+    cell = Cell(index)
+    before = @weight_in(cell)
+    after = (before + @sum_over_seats(cell, seat => @recent.share(seat, change))).clamp(
+      i32.min_value(),
+      i32.max_value(),
+    )
+    @words[cell] = @words[cell] +% u64.wrap(after - before)
+    largest = max(largest, after.abs())
   }
 
-  for at, slot in slots {
-    invariant every other in 0..values.size {
-      values[other] == within_range((old values)[other] + tiles_in(slots[..at], other) * amount)
-    }
-
-    values[slot] = values[slot].saturating_add(amount)
-  }
+  @headroom = max(i32.max_value() - largest, 0)
 }
 
 // The slow, obvious calculation: what one slot is owed by the latest steps of the trail.
-spec fn owed(recent: Trail, steps: Int, slot: Int, change: Int) -> Int {
+spec fn Weights.owed(self, slot: Int, steps: Int, change: Int) -> Int {
   claim if change >= 0 { result >= 0 } else { result <= 0 }
 
-  if steps <= 0 or steps > recent.size { return 0 }
+  if steps <= 0 or steps > @recent.size { return 0 }
   age = steps - 1
-  owed(recent, age, slot, change) + tiles_in(recent.at(age), slot) * faded(change, age)
+  @owed(slot, age, change) + @tiles_in(slot, age) * faded(change, age)
 }
 
-spec fn tiles_in(slots: [u32], slot: Int) -> Int { slots.count(other => other == slot) }
+spec fn Weights.tiles_in(self, slot: Int, age: Age) -> Int {
+  @recent.at(age).count(cell => cell == @places.find(u32(slot)))
+}
 
 spec fn faded(change: Int, age: Age) -> Int { change * 3.pow(age) / 4.pow(age) }
 

@@ -1,8 +1,4 @@
-fn trail_of(steps: [Slots]) -> Trail {
-  var recent = Trail.new()
-  for slots in steps { recent.push(slots) }
-  recent
-}
+import ./tiles { Slots, Tile }
 
 // The slow, obvious calculation. For each slot of the whole table, it looks through the last eight
 // steps for tiles that are in that slot.
@@ -17,51 +13,112 @@ fn plain_update(values: [Int], history: [Slots], change: Int) -> List<Int> {
   })
 }
 
+fn Weights.all(self) -> List<Int> { List.filled_by(@slot_count(), slot => @at(u32(slot))) }
+
+fn tiles_from(picks: [u8; 8]) -> Tiles {
+  var active = [Tile(0); 8]
+  for grid, pick in picks { active[grid] = 3 * u32(pick) }
+  active
+}
+
 // Eight tiles in so few slots often share one.
 type FewSlots = Int where 1 <= it <= 20
-type Step = activate([u8; 8]) | update(i32) | fall
 
-test "updates agree with the slow calculation" (slot_count: FewSlots, steps: List<Step>) {
-  var weights = Weights.new(slot_count), recent = Trail.new()
+// Small changes wait in the trail, and large ones don't.
+type Step = ride(Pedal, [u8; 8]) | update(i32) | nudge(trail.Change) | fall
+
+fn expect_plain_updates(slot_count: SlotCount, steps: [Step]) {
+  var weights = Weights.new(slot_count), active = tiles_from([0; 8])
   var expected = List.filled(slot_count, 0), history = List<Slots>()
+  _ = weights.start_ride(active)
   for step in steps {
     match step {
-      :activate(picks) => {
-        var slots = [u32(0); 8]
-        for grid, pick in picks { slots[grid] = u32(Int(pick) % slot_count) }
-        recent.push(slots)
-        history.push(slots)
-        expect weights.sum(slots) == slots.sum(slot => expected[slot])
+      :ride(pedal, picks) => {
+        next = tiles_from(picks)
+        history.push(tiles.slots_of(active, pedal, slot_count))
+        expect weights.values(next)[..3] == plain_values(expected, next)
+        values = weights.take_step(active, pedal, next, _ => {})
+        expect values[..3] == plain_values(expected, next)
+        expect values[3] == plain_values(expected, active)[Int(pedal)]
+        active = next
       }
       :update(change) => {
-        weights.update(recent, change)
+        weights.update(change)
+        expected = plain_update(expected, history, change)
+      }
+      :nudge(change) => {
+        weights.update(change)
         expected = plain_update(expected, history, change)
       }
       :fall => {
-        recent.clear()
+        expect weights.start_ride(active)[..3] == plain_values(expected, active)
         history.clear()
       }
     }
 
-    expect weights.values.map(value => Int(value)) == expected
+    expect weights.all() == expected
   }
 }
 
+fn plain_values(values: [Int], active: Tiles) -> List<Int> {
+  Pedal.all.map(pedal => tiles.slots_of(active, pedal, values.size).sum(slot => values[slot]))
+}
+
+test "updates agree with the slow calculation" (slot_count: FewSlots, steps: List<Step>) {
+  expect_plain_updates(slot_count, steps)
+}
+
+test "small changes stop at the end of the range too, and come back from it" {
+  change: trail.Change = each(-trail.max_change, trail.max_change)
+  var steps = List<Step>()
+  for at in 0..400 {
+    steps.extend([:ride(:coast, [0; 8]), :nudge(if at < 300 { change } else { -change })])
+  }
+
+  expect_plain_updates(each(1, 1000), steps)
+}
+
+test "several updates may follow one step" {
+  var steps: List<Step> = [:ride(:coast, [0; 8])]
+  steps.grow_by(20, :nudge(trail.max_change))
+  expect_plain_updates(5, steps)
+}
+
+// A table whose trail has steps in these slots.
+fn after_steps(slot_count: SlotCount, steps: [Slots]) -> Weights {
+  path = steps.map(slots => {
+    var active = [Tile(0); 8]
+    for grid, slot in slots {
+      while tiles.slot_of(active[grid], slot_count) != slot { active[grid] += 3 }
+    }
+
+    active
+  })
+
+  var weights = Weights.new(slot_count)
+  _ = weights.start_ride(path[0])
+  for at, active in path {
+    _ = weights.take_step(active, :coast, path.get(at + 1) else active, _ => {})
+  }
+
+  weights
+}
+
 test "tiles that share a slot each add their share to it" {
-  var weights = Weights.new(4)
-  weights.update(trail_of([[0, 0, 0, 0, 0, 0, 0, 1], [1, 1, 1, 1, 1, 2, 2, 2]]), 100)
-  expect weights.values == [7 * 75, 75 + 5 * 100, 3 * 100, 0]
+  var weights = after_steps(4, [[0, 0, 0, 0, 0, 0, 0, 1], [1, 1, 1, 1, 1, 2, 2, 2]])
+  weights.update(100)
+  expect weights.all() == [7 * 75, 75 + 5 * 100, 3 * 100, 0]
 }
 
 test "a tile that was active more than eight steps ago is left alone" {
-  var weights = Weights.new(10)
-  weights.update(trail_of(List.filled_by(10, step => [u32(step); 8])), -2048)
-  expect weights.values == [0, 0, -2184, -2912, -3888, -5184, -6912, -9216, -12_288, -16_384]
+  var weights = after_steps(10, List.filled_by(10, step => [u32(step); 8]))
+  weights.update(-2048)
+  expect weights.all() == [0, 0, -2184, -2912, -3888, -5184, -6912, -9216, -12_288, -16_384]
 }
 
 test "a weight stops at the end of its range, and doesn't wrap around" {
   change = each(i32.min_value(), i32.max_value())
-  var weights = Weights.new(1)
-  weights.update(trail_of([[0; 8], [0; 8]]), change)
-  expect weights.values == [change]
+  var weights = after_steps(1, [[0; 8], [0; 8]])
+  weights.update(change)
+  expect weights.all() == [Int(change)]
 }

@@ -1,0 +1,77 @@
+// Remembers where the hash sends each pair, so that training hashes a pair only once.
+//
+// A rider reaches some 30,000 pairs at most, so nearly all of a large table stays at 0. A slot is
+// therefore only stored once a pair has reached it, in the next free cell. That keeps the slots
+// that are used together close in memory. Pairs share a cell exactly when they share a slot.
+import ./tiles { Pair, SlotCount, Tiles }
+
+// A cell is known by where its words start. Each pair needs at most one, and the first is no_cell.
+pub const words_per_cell = 2
+pub const max_words = (tiles.pair_count + 1) * words_per_cell
+pub type Cell = u32 where it <= max_words - words_per_cell
+pub const no_cell = Cell(0)
+
+// One cell for each grid.
+pub type Cells = [Cell; tiles.grid_count]
+
+// To find a slot's cell, its low bits pick a chain of links, one for each cell. A link has the rest
+// of the slot in its low byte, and above that the next cell in the chain.
+const chain_count = tiles.max_slots / 256
+
+// The lists have room for every pair, but the parts that are never written take up no memory.
+pub type Directory {
+  pub readonly slot_count: SlotCount,
+  pub readonly last_cell: Cell = no_cell,
+  cell_by_pair: List<Cell>,
+  chains: List<Cell>,
+  links: List<u32>,
+} where cell_by_pair.size == tiles.pair_count
+
+pub fn Directory.new(slot_count: SlotCount) -> Directory {
+  Directory {
+    slot_count,
+    cell_by_pair: List.filled(tiles.pair_count, no_cell),
+    chains: List.filled(min(slot_count, chain_count), no_cell),
+    links: List.filled(min(slot_count, tiles.pair_count) + 1, u32(0)),
+  }
+}
+
+// This is no_cell until the pair's tile has been added.
+pub inline fn Directory.cell_of(self, pair: Pair) -> Cell { @cell_by_pair[pair] }
+
+// This is no_cell until the slot has been added.
+pub fn Directory.find(self, slot: u32) -> Cell {
+  require slot < @slot_count
+
+  var cell = @chains[slot % chain_count]
+  while cell != no_cell {
+    link = @links[cell / words_per_cell]
+    if link % 256 == slot / chain_count { break }
+    cell = link / 256
+  }
+
+  cell
+}
+
+// Returns the slot's cell, which is a new one unless it has one already.
+pub fn Directory.add_slot(edit self, slot: u32) -> Cell {
+  require slot < @slot_count
+
+  found = @find(slot)
+  if found != no_cell { return found }
+
+  @last_cell += words_per_cell
+  @links[@last_cell / words_per_cell] = @chains[slot % chain_count] * 256 + slot / chain_count
+  @chains[slot % chain_count] = @last_cell
+  @last_cell
+}
+
+// Gives a cell to each pair of these tiles.
+pub fn Directory.add_tiles(edit self, active: Tiles) {
+  for tile in active {
+    if @cell_by_pair[tile] != no_cell { continue }
+    for pair in tile..tile + tiles.pedal_count {
+      @cell_by_pair[pair] = @add_slot(tiles.slot_of(u32(pair), @slot_count))
+    }
+  }
+}

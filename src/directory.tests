@@ -1,0 +1,27 @@
+test "pairs share a cell exactly when they share a slot" (
+  slot_count: SlotCount,
+  picks: List<Tiles>,
+) {
+  var places = Directory.new(slot_count), cells = Map<u32, Cell>()
+  for active in picks {
+    places.add_tiles(active)
+    for tile in active {
+      for pair in tile..tile + 3 { expect_own_cell(places, Pair(pair), edit cells) }
+    }
+  }
+
+  expect Set.of(cells.values()).size == cells.size
+}
+
+test "there's room for every pair, in a table of any size" {
+  var places = Directory.new(each(1, 4097, tiles.max_slots)), cells = Map<u32, Cell>()
+  for tile in 0..tiles.pair_count by 3 { places.add_tiles([tiles.Tile(tile); 8]) }
+  for pair in 0..tiles.pair_count { expect_own_cell(places, Pair(pair), edit cells) }
+  expect Set.of(cells.values()).size == cells.size
+}
+
+fn expect_own_cell(places: Directory, pair: Pair, edit cells: Map<u32, Cell>) {
+  slot = tiles.slot_of(pair, places.slot_count)
+  cell = places.cell_of(pair)
+  expect cell != no_cell and cell == places.find(slot) and cell == cells.get_or_insert(slot, cell)
+}
