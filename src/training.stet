@@ -2,6 +2,7 @@
 // penalty for a fall, so an action's value is a forecast of how soon the next fall will come.
 import random { Rng }
 import ./crowding { Census, Crowding }
+import ./outlook { Outlook }
 import ./policy { Choice }
 import ./ride
 import ./tiles { SlotCount, Tiles }
@@ -24,7 +25,7 @@ const exploration = 0.03
 pub data Settings { slot_count: SlotCount, steps: Size, seed: u64 }
 
 // A practice ride that's under way, and what the rider has decided to do next.
-type Practice { state: Unicycle, active: Tiles, pedal: Pedal, steps_taken: Size = 0 }
+type Practice { active: Tiles, pedal: Pedal, outlook: Outlook, steps_left: Size = ride.max_steps }
 
 pub type Trainer {
   pub readonly settings: Settings,
@@ -49,51 +50,75 @@ pub fn Trainer.crowding(self) -> Crowding { @census.crowding(@settings.slot_coun
 pub simd fn Trainer.train(edit self, max_steps: Size) uses nothing {
   claim never allocates
 
-  for _ in 0..min(max_steps, @settings.steps - @steps_done) { @step() }
+  end = @steps_done + min(max_steps, @settings.steps - @steps_done)
+  while @steps_done < end { @ride_on(min(end - @steps_done, @practice.steps_left)) }
 }
 
-inline fn Trainer.step(edit self) {
-  @practice.state.step(@practice.pedal, Lurch.draw(edit @rng))
-  @practice.steps_taken += 1
+// Takes this many steps of the practice ride, unless the rider falls first.
+inline fn Trainer.ride_on(edit self, steps: Size) {
+  // The loop works on local copies, which can stay in registers.
+  var rng = @rng, pedal = @practice.pedal, outlook = @practice.outlook
+  var left = @settings.steps - @steps_done
+  var active = [@practice.active; 2]
+  (pause, finish) = (left - steps, left - @practice.steps_left)
+  while left > pause {
+    state = outlook.state_after(pedal)
+    if state.fall() is not none { break }
 
-  has_fallen = @practice.state.fall() is not none
-  active = tiles.active_tiles(@practice.state)
-  values =
-    @learned.take_step(@practice.active, @practice.pedal, active, pair => @census.record(pair))
-  @practice.active = active
-  var target = fall_value
-  if not has_fallen {
-    next = decide(values, edit @rng)
-    @practice.pedal = next.pedal
-    target = next.value * discount_percent / 100
+    (from, to) = (left % 2, 1 - left % 2)
+    active[to] = tiles.tiles_at(outlook.place_after(pedal))
+    whim = draw_whim(edit rng)
+    outlook.look_from(state, if left - 1 == finish { Lurch {} } else { Lurch.draw(edit rng) })
+
+    values = @learned.take_step(active[from], pedal, active[to], pair => @census.record(pair))
+    next = decide(values, whim)
+    @learn(next.value * discount_percent / 100 - values[3], left)
+    pedal = next.pedal
+    left -= 1
   }
 
-  @learn(target - values[3])
+  has_fallen = left > pause
+  last = active[left % 2]
+  if has_fallen {
+    values = @learned.take_step(last, pedal, last, pair => @census.record(pair))
+    @learn(fall_value - values[3], left)
+    left -= 1
+  }
 
   // A good rider is stopped after a minute, with no penalty, so that it practices starting too.
-  if has_fallen or @practice.steps_taken == ride.max_steps {
-    @practice = start_practice(edit @learned, edit @rng)
+  @practice = if has_fallen or left == finish {
+    start_practice(edit @learned, edit rng)
+  } else {
+    Practice { active: last, pedal, outlook, steps_left: left - finish }
   }
 
-  @steps_done += 1
+  @rng = rng
+  @steps_done = @settings.steps - left
 }
 
 // Corrects part of the error in the value of the action that was just taken.
-inline fn Trainer.learn(edit self, error: Int) {
-  remaining = F64(@settings.steps - @steps_done) / F64(@settings.steps)
+inline fn Trainer.learn(edit self, error: Int, steps_left: Int) {
+  remaining = F64(steps_left) / F64(@settings.steps)
   change = F64(error) * (first_learning_rate / F64(tiles.grid_count) * remaining)
 
   // An error is at most 16 times the largest weight, and a change is at most a 40th of an error.
-  @learned.update(i32(change.to_int() else panic("a change is finite")))
+  @learned.update(i32(change.to_int(i32.min_value(), i32.max_value()) else panic("a change fits")))
 }
 
-simd fn start_practice(edit learned: Weights, edit rng: Rng) -> Practice {
+inline fn start_practice(edit learned: Weights, edit rng: Rng) -> Practice {
   state = Unicycle.mount(edit rng)
   active = tiles.active_tiles(state)
-  Practice { state, active, pedal: decide(learned.start_ride(active), edit rng).pedal }
+  pedal = decide(learned.start_ride(active), draw_whim(edit rng)).pedal
+  var outlook = Outlook.new()
+  outlook.look_from(state, Lurch.draw(edit rng))
+  Practice { active, pedal, outlook }
 }
 
-inline fn decide(values: Values, edit rng: Rng) -> Choice {
-  if not rng.chance(exploration) { return policy.best(values) }
-  policy.weigh(values, Pedal.all[rng.below(Pedal.all.size)])
+// The action that the rider tries at random, if it does this time.
+inline fn draw_whim(edit rng: Rng) -> Pedal? {
+  if rng.chance(exploration) { Pedal.all[rng.below(Pedal.all.size)] } else { none }
+}
+
+inline fn decide(values: Values, whim: Pedal?) -> Choice {
+  if whim is some(pedal) { policy.weigh(values, pedal) } else { policy.best(values) }
 }

@@ -45,11 +45,21 @@ pub fn Unicycle.mount(edit rng: Rng) -> Unicycle {
 }
 
 pub fn Unicycle.step(edit self, pedal: Pedal, lurch: Lurch) {
-  acceleration = pedal.acceleration - rolling_drag * @speed
-  @lean_rate += (gravity * @lean - acceleration) * (time_step / pendulum_length) + lurch.jolt
-  @lean += @lean_rate * time_step
-  @speed += acceleration * time_step
-  @position += @speed * time_step
+  self = @after(pedal.acceleration, lurch)
+}
+
+// The state one step later, if the pedals give this acceleration.
+pub inline fn Unicycle.after(self, pedaling: F64, lurch: Lurch) -> Unicycle {
+  acceleration = pedaling - rolling_drag * @speed
+  tipping = (gravity * @lean - acceleration) * (time_step / pendulum_length) + lurch.jolt
+  lean_rate = @lean_rate + tipping
+  speed = @speed + acceleration * time_step
+  Unicycle {
+    lean: @lean + lean_rate * time_step,
+    lean_rate,
+    position: @position + speed * time_step,
+    speed,
+  }
 }
 
 pub fn Unicycle.fall(self) -> Fall? {
