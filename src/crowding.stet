@@ -24,7 +24,7 @@ pub data Crowding {
 pub fn Census.crowding(self, slot_count: SlotCount) -> Crowding {
   var slots = List<u32>()
   for pair, is_tried in @is_tried {
-    if is_tried { slots.push(tiles.slot_of(u32(pair), slot_count)) }
+    if is_tried { slots.push(tiles.slot_of(pair, slot_count)) }
   }
 
   slots.sort()

@@ -71,7 +71,7 @@ pub fn Directory.add_tiles(edit self, active: Tiles) {
   for tile in active {
     if @cell_by_pair[tile] != no_cell { continue }
     for pair in tile..tile + tiles.pedal_count {
-      @cell_by_pair[pair] = @add_slot(tiles.slot_of(u32(pair), @slot_count))
+      @cell_by_pair[pair] = @add_slot(tiles.slot_of(pair, @slot_count))
     }
   }
 }

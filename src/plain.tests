@@ -43,7 +43,7 @@ fn pairs_of(active: [u32], pedal: Pedal) -> List<u32> {
 // draws its random numbers in the same order as the trainer.
 pub data Learner { values: List<Int>, tried: Set<u32>, rng: Rng }
 
-fn Learner.slot(self, pair: u32) -> u32 { tiles.slot_of(pair, @values.size) }
+fn Learner.slot(self, pair: u32) -> u32 { tiles.slot_of(Int(pair), @values.size) }
 
 fn Learner.value(self, pairs: [u32]) -> Int { pairs.sum(pair => @values[@slot(pair)]) }
 

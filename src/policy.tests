@@ -4,7 +4,8 @@ import ./weights { Weights }
 
 fn reward(edit learned: Weights, active: Tiles, pedal: Pedal, change: i32) {
   _ = learned.start_ride(active)
-  _ = learned.take_step(active, pedal, active, _ => {})
+  plan = learned.plan_step(active, pedal, active, _ => {})
+  _ = learned.take_step(plan, active)
   learned.update(change)
 }
 

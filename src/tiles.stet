@@ -22,7 +22,7 @@ pub const max_slots = 1 << 20
 pub type SlotCount = Int where 1 <= it <= max_slots
 
 // Each pair has its own number. A tile's pairs are numbered together, and it's known by its first.
-pub type Pair = u32 where it < pair_count
+pub type Pair = Int where 0 <= it < pair_count
 pub type Tile = u32 where it <= pair_count - pedal_count and it % pedal_count == 0
 
 // One tile from each grid.
@@ -94,7 +94,7 @@ pub inline fn tiles_at(place: Place) -> Tiles uses nothing {
 
 pub inline fn active_tiles(state: Unicycle) -> Tiles uses nothing { tiles_at(place_of(state)) }
 
-pub inline fn pair_of(tile: Tile, pedal: Pedal) -> Pair { tile + u32(Int(pedal)) }
+pub inline fn pair_of(tile: Tile, pedal: Pedal) -> Pair { Int(tile) + Int(pedal) }
 
 pub inline fn slots_of(tiles: Tiles, pedal: Pedal, slot_count: SlotCount) -> Slots uses nothing {
   claim every slot in result { slot < slot_count }
@@ -108,10 +108,10 @@ pub inline fn slots_of(tiles: Tiles, pedal: Pedal, slot_count: SlotCount) -> Slo
 }
 
 // Takes the hash as a fraction of the table. That works for any size, and needs no division.
-pub inline fn slot_of(pair: u32, slot_count: SlotCount) -> u32 uses nothing {
+pub inline fn slot_of(pair: Pair, slot_count: SlotCount) -> u32 uses nothing {
   claim result < slot_count
 
-  u32((u64(hash(pair)) * u64(slot_count)) >> 32)
+  u32((u64(hash(u32(pair))) * u64(slot_count)) >> 32)
 }
 
 // MurmurHash3's finalizer, after an addition so that pair 0 isn't always in slot 0.

@@ -81,7 +81,7 @@ test "a measurement that isn't finite is in an outermost tile" {
 }
 
 test "no two pairs of a tile and an action have the same number" {
-  var pairs = Set<u32>()
+  var pairs = Set<Pair>()
   for tile in 0..100 {
     for pedal in Pedal.all { pairs.add(pair_of(u32(3 * tile), pedal)) }
   }
@@ -98,7 +98,7 @@ test "a state and an action always select the same slots" {
 test "the hash spreads the pairs evenly, whether or not the size is a power of two" {
   slot_count: SlotCount = each(1, 3, 64, 100)
   var loads = List.filled(slot_count, 0)
-  for pair in 0..pair_count { loads[slot_of(u32(pair), slot_count)] += 1 }
+  for pair in 0..pair_count { loads[slot_of(pair, slot_count)] += 1 }
   fair = pair_count / slot_count
   expect loads.all(load => (load - fair).abs() <= 4 * fair.isqrt())
 }

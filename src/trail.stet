@@ -64,16 +64,28 @@ pub inline fn Trail.clear(edit self) {
 }
 
 // Each step's share of an update is three quarters of the next one's, so it's 3^age / 4^age. This
-// has each seat's fraction, whose denominator is a shift.
-type Fading { numerators: [Numerator; max_steps], shifts: [Shift; max_steps] }
+// has each seat's fraction. A shift divides by the denominator, and rounds a negative number toward
+// 0 if the rounding is added first.
+type Fading {
+  numerators: [Numerator; max_steps],
+  shifts: [Shift; max_steps],
+  roundings: [Rounding; max_steps],
+}
+
 type Numerator = i32 where 0 <= it <= 2187
+type Rounding = i32 where 0 <= it < 1 << 14
 type Shift = i32 where 0 <= it <= 14
 
 // There's one for each size of trail and seat of the newest step.
 const fadings = make_fadings()
 
 fn make_fadings() -> [[Fading; max_steps]; max_steps + 1] {
-  none_eligible = Fading { numerators: [0; max_steps], shifts: [0; max_steps] }
+  none_eligible = Fading {
+    numerators: [0; max_steps],
+    shifts: [0; max_steps],
+    roundings: [0; max_steps],
+  }
+
   var all = [[none_eligible; max_steps]; max_steps + 1]
   for size in 0..=max_steps {
     for newest in 0..max_steps {
@@ -81,6 +93,7 @@ fn make_fadings() -> [[Fading; max_steps]; max_steps + 1] {
         seat = (newest + max_steps - age) % max_steps
         all[size][newest].numerators[seat] = i32(3.pow(age))
         all[size][newest].shifts[seat] = i32(2 * age)
+        all[size][newest].roundings[seat] = i32(4.pow(age) - 1)
       }
     }
   }
@@ -91,7 +104,8 @@ fn make_fadings() -> [[Fading; max_steps]; max_steps + 1] {
 // A seat's share of a change of any size. It's rounded toward 0, so all the shares pull one way.
 pub inline fn Trail.share(self, seat: Seat, change: i32) -> Int {
   fading = fadings[@size][@seat(0)]
-  change.sign() * ((Int(change).abs() * fading.numerators[seat]) >> fading.shifts[seat])
+  product = Int(change) * fading.numerators[seat]
+  (product + ((product >> 63) & Int(fading.roundings[seat]))) >> fading.shifts[seat]
 }
 
 // Adds each seat's share to its earnings, or changes nothing and returns false if there's no room.
@@ -100,8 +114,8 @@ pub inline fn Trail.earn(edit self, change: Change) -> Bool {
   var totals = [i32(0); max_steps]
   for seat in 0..max_steps {
     product = change * fading.numerators[seat]
-    amount = i32(product.abs() >> fading.shifts[seat])
-    totals[seat] = @earnings[seat] + if product < 0 { -amount } else { amount }
+    rounding = (product >> 31) & fading.roundings[seat]
+    totals[seat] = @earnings[seat] + ((product + rounding) >> fading.shifts[seat])
   }
 
   if not totals.all(total => -max_earnings <= total < max_earnings) { return false }

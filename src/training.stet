@@ -2,6 +2,7 @@
 // penalty for a fall, so an action's value is a forecast of how soon the next fall will come.
 import random { Rng }
 import ./crowding { Census, Crowding }
+import ./luck { Odds }
 import ./outlook { Outlook }
 import ./policy { Choice }
 import ./ride
@@ -20,12 +21,23 @@ const discount_percent = 99
 const first_learning_rate = 0.2
 
 // How often the rider tries an action at random.
-const exploration = 0.03
+const exploration = Odds.of(0.03)
 
 pub data Settings { slot_count: SlotCount, steps: Size, seed: u64 }
 
-// A practice ride that's under way, and what the rider has decided to do next.
-type Practice { active: Tiles, pedal: Pedal, outlook: Outlook, steps_left: Size = ride.max_steps }
+// A moment in a practice ride: the tiles that are active, and where each action would lead.
+type Stance { active: Tiles = [0; tiles.grid_count], outlook: Outlook = Outlook.new() }
+
+// A practice ride, and what the rider has decided to do next. It's over when no steps are left.
+type Practice {
+  // A step reads one of these and writes the other, which is quicker than replacing a single one.
+  stances: [Stance; 2] = [Stance {}; 2],
+  pedal: Pedal = :coast,
+  steps_left: Size = 0,
+}
+
+// Which stance is the current one, when this many steps of training are left.
+inline fn current(steps_left: Int) -> Int { steps_left & 1 }
 
 pub type Trainer {
   pub readonly settings: Settings,
@@ -37,9 +49,13 @@ pub type Trainer {
 }
 
 pub fn Trainer.new(settings: Settings) -> Trainer uses nothing {
-  var learned = Weights.new(settings.slot_count), rng = random.new(settings.seed)
-  practice = start_practice(edit learned, edit rng)
-  Trainer { settings, learned, rng, practice, census: Census.new() }
+  Trainer {
+    settings,
+    learned: Weights.new(settings.slot_count),
+    rng: random.new(settings.seed),
+    practice: Practice {},
+    census: Census.new(),
+  }
 }
 
 pub fn Trainer.is_done(self) -> Bool { @steps_done == @settings.steps }
@@ -51,72 +67,88 @@ pub simd fn Trainer.train(edit self, max_steps: Size) uses nothing {
   claim never allocates
 
   end = @steps_done + min(max_steps, @settings.steps - @steps_done)
-  while @steps_done < end { @ride_on(min(end - @steps_done, @practice.steps_left)) }
+  while @steps_done < end {
+    if @practice.steps_left == 0 { @start_practice() }
+    @ride_on(min(end - @steps_done, @practice.steps_left))
+  }
+}
+
+inline fn Trainer.start_practice(edit self) {
+  state = Unicycle.mount(edit @rng)
+  whim = draw_whim(edit @rng)
+  edit stance = @practice.stances[current(@settings.steps - @steps_done)]
+  stance.active = tiles.active_tiles(state)
+  stance.outlook.look_from(state, Lurch.draw(edit @rng))
+  @practice.pedal = decide(@learned.start_ride(stance.active), whim).pedal
+
+  // A good rider is stopped after a minute, with no penalty, so that it practices starting too.
+  @practice.steps_left = ride.max_steps
 }
 
 // Takes this many steps of the practice ride, unless the rider falls first.
 inline fn Trainer.ride_on(edit self, steps: Size) {
   // The loop works on local copies, which can stay in registers.
-  var rng = @rng, pedal = @practice.pedal, outlook = @practice.outlook
-  var left = @settings.steps - @steps_done
-  var active = [@practice.active; 2]
-  (pause, finish) = (left - steps, left - @practice.steps_left)
-  while left > pause {
-    state = outlook.state_after(pedal)
+  all_steps = @settings.steps
+  var rng = @rng, pedal = @practice.pedal, left = all_steps - @steps_done
+  (left_at_pause, left_at_finish) = (left - steps, left - @practice.steps_left)
+  edit stances = @practice.stances
+
+  // Other orders of these lines took up to a tenth longer.
+  while left > left_at_pause {
+    (from, to) = (current(left), current(left - 1))
+    state = stances[from].outlook.state_after(pedal)
     if state.fall() is not none { break }
 
-    (from, to) = (left % 2, 1 - left % 2)
-    active[to] = tiles.tiles_at(outlook.place_after(pedal))
+    stances[to].active = tiles.tiles_at(stances[from].outlook.place_after(pedal))
     whim = draw_whim(edit rng)
-    outlook.look_from(state, if left - 1 == finish { Lurch {} } else { Lurch.draw(edit rng) })
 
-    values = @learned.take_step(active[from], pedal, active[to], pair => @census.record(pair))
+    // This is the next step's lurch, so a ride's last step mustn't draw one.
+    lurch = if left - 1 == left_at_finish { Lurch {} } else { Lurch.draw(edit rng) }
+    plan = @learned.plan_step(
+      stances[from].active,
+      pedal,
+      stances[to].active,
+      pair => @census.record(pair),
+    )
+    stances[to].outlook.look_from(state, lurch)
+    values = @learned.take_step(plan, stances[to].active)
     next = decide(values, whim)
-    @learn(next.value * discount_percent / 100 - values[3], left)
+    error = next.value * discount_percent / 100 - values[weights.taken]
+    @learned.update(correction(error, left, all_steps))
     pedal = next.pedal
     left -= 1
   }
 
-  has_fallen = left > pause
-  last = active[left % 2]
-  if has_fallen {
-    values = @learned.take_step(last, pedal, last, pair => @census.record(pair))
-    @learn(fall_value - values[3], left)
-    left -= 1
-  }
-
-  // A good rider is stopped after a minute, with no penalty, so that it practices starting too.
-  @practice = if has_fallen or left == finish {
-    start_practice(edit @learned, edit rng)
-  } else {
-    Practice { active: last, pedal, outlook, steps_left: left - finish }
-  }
-
   @rng = rng
-  @steps_done = @settings.steps - left
+  @practice.pedal = pedal
+  @practice.steps_left = left - left_at_finish
+  @steps_done = all_steps - left
+  if left > left_at_pause { @take_falling_step() }
 }
 
-// Corrects part of the error in the value of the action that was just taken.
-inline fn Trainer.learn(edit self, error: Int, steps_left: Int) {
-  remaining = F64(steps_left) / F64(@settings.steps)
+// A fall leads to no tiles, so the step is planned as if it stayed where it was.
+inline fn Trainer.take_falling_step(edit self) {
+  left = @settings.steps - @steps_done
+  active = @practice.stances[current(left)].active
+  plan = @learned.plan_step(active, @practice.pedal, active, pair => @census.record(pair))
+  error = fall_value - @learned.take_step(plan, active)[weights.taken]
+  @learned.update(correction(error, left, @settings.steps))
+  @practice.steps_left = 0
+  @steps_done += 1
+}
+
+// The change that corrects part of the error in the value of the action that was just taken.
+inline fn correction(error: Int, steps_left: Int, steps: Size) -> i32 {
+  remaining = F64(steps_left) / F64(steps)
   change = F64(error) * (first_learning_rate / F64(tiles.grid_count) * remaining)
 
   // An error is at most 16 times the largest weight, and a change is at most a 40th of an error.
-  @learned.update(i32(change.to_int(i32.min_value(), i32.max_value()) else panic("a change fits")))
-}
-
-inline fn start_practice(edit learned: Weights, edit rng: Rng) -> Practice {
-  state = Unicycle.mount(edit rng)
-  active = tiles.active_tiles(state)
-  pedal = decide(learned.start_ride(active), draw_whim(edit rng)).pedal
-  var outlook = Outlook.new()
-  outlook.look_from(state, Lurch.draw(edit rng))
-  Practice { active, pedal, outlook }
+  i32(change.to_int(i32.min_value(), i32.max_value()) else panic("a change fits"))
 }
 
 // The action that the rider tries at random, if it does this time.
 inline fn draw_whim(edit rng: Rng) -> Pedal? {
-  if rng.chance(exploration) { Pedal.all[rng.below(Pedal.all.size)] } else { none }
+  if exploration.happens(edit rng) { Pedal.all[rng.below(Pedal.all.size)] } else { none }
 }
 
 inline fn decide(values: Values, whim: Pedal?) -> Choice {

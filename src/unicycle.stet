@@ -3,6 +3,7 @@
 //
 // The angles are taken to be small, so a step needs no sine or cosine.
 import random { Rng }
+import ./luck { Odds, within_either_way }
 
 pub const steps_per_second = 20
 
@@ -18,7 +19,7 @@ const rolling_drag = 0.3
 // The drink changes the rate of lean: by up to max_sway at each step, and by more at a hiccup.
 const max_sway = 0.05
 const hiccup_jolt = 0.25
-const hiccup_chance = 0.02
+const hiccup_odds = Odds.of(0.02)
 
 pub table Pedal | acceleration: F64 {
   coast         | 0.0
@@ -35,7 +36,7 @@ pub data Lurch { jolt: F64 = 0.0, is_hiccup: Bool = false }
 
 pub fn Lurch.draw(edit rng: Rng) -> Lurch {
   sway = within_either_way(edit rng, max_sway)
-  if not rng.chance(hiccup_chance) { return Lurch { jolt: sway } }
+  if not hiccup_odds.happens(edit rng) { return Lurch { jolt: sway } }
   Lurch { jolt: if sway < 0.0 { sway - hiccup_jolt } else { sway + hiccup_jolt }, is_hiccup: true }
 }
 
@@ -67,5 +68,3 @@ pub fn Unicycle.fall(self) -> Fall? {
   if @position.abs() > max_position { return :off_stage }
   none
 }
-
-fn within_either_way(edit rng: Rng, limit: F64) -> F64 { (2.0 * rng.float() - 1.0) * limit }

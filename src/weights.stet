@@ -9,7 +9,6 @@
 // as it drops off. Until then, a cell counts how many of each step's tiles are in it:
 //
 //     weight = what's been paid in + the sum of (count * earnings) over the trail's seats
-import hint
 import ./directory { Cell, Cells, Directory, no_cell, words_per_cell }
 import ./tiles { Pair, SlotCount, Tiles }
 import ./trail { Age, Seat, Trail }
@@ -22,6 +21,18 @@ pub const bytes_per_slot = 4
 // one vector instruction can pay in a negative amount and lower a count.
 type Words = [u64; words_per_cell]
 
+// For each seat, the words that count one tile in it.
+const one_tile_in: [Words; trail.max_steps] = [
+  [0, 1],
+  [0, 1 << 8],
+  [0, 1 << 16],
+  [0, 1 << 24],
+  [0, 1 << 32],
+  [0, 1 << 40],
+  [0, 1 << 48],
+  [0, 1 << 56],
+]
+
 // This is no_cell's weight. It's so large that a sum shows whether any of its tiles had no cell.
 const missing = 1 << 50
 
@@ -31,6 +42,7 @@ const max_gain = 29
 // What each action is worth in a state, in the order of Pedal.all, and then the step that led
 // there.
 pub type Values = [Int; 4]
+pub const taken = 3
 
 pub type Weights {
   places: Directory,
@@ -87,34 +99,50 @@ pub inline fn Weights.start_ride(edit self, active: Tiles) -> Values {
   @values_from_cells(active, [0, 0])
 }
 
-// Adds a step to the trail, and tells `on_pair` each of its pairs. The step has to be from the
-// tiles that the last one led to, or where the ride started. No weight changes.
-pub inline fn Weights.take_step(
+// A step that has been planned, and is yet to be taken. Its values are wrong if it leads to a tile
+// that has no cells.
+pub type Plan { values: Values }
+
+// Looks up a step's weights, and tells `on_pair` each of its pairs. The step has to be from the
+// tiles that the last one led to, or where the ride started. The caller can do other work before
+// `take_step`, which the processor then overlaps with the lookups.
+pub inline fn Weights.plan_step(
   edit self,
   from: Tiles,
   pedal: Pedal,
   to: Tiles,
   on_pair: fn(Pair),
-) -> Values {
-  var taken = [u64(0); words_per_cell]
+) -> Plan {
+  var sum = [u64(0); words_per_cell]
   for grid in 0..tiles.grid_count {
     pair = tiles.pair_of(from[grid], pedal)
     on_pair(pair)
     cell = @places.cell_of(pair)
     @recent.upcoming()[grid] = cell
-    @add_cell_to(edit taken, cell)
+    @add_cell_to(edit sum, cell)
   }
 
-  values = @values_from_cells(to, taken)
-  @advance()
-  if values[0] < missing / 2 { return values }
-  hint.cold_path()
-  @places.add_tiles(to)
-  @values_from_slots(to, values[3])
+  Plan { values: @values_from_cells(to, sum) }
 }
 
-fn Weights.values_from_slots(self, active: Tiles, taken: Int) -> Values {
-  var values = [0, 0, 0, taken]
+// Adds the planned step to the trail, in the oldest one's seat. No weight changes.
+pub inline fn Weights.take_step(edit self, plan: Plan, to: Tiles) -> Values {
+  oldest: Age = trail.max_steps - 1
+  seat = @recent.seat(oldest)
+  one_tile = one_tile_in[seat]
+  var leaving = [u64.wrap(Int(@recent.earnings[seat])), 0]
+  for k in 0..words_per_cell { leaving[k] = leaving[k] -% one_tile[k] }
+  add_to_each(edit @words, @recent.at(oldest), leaving)
+  add_to_each(edit @words, @recent.upcoming(), one_tile)
+  @recent.advance()
+
+  if plan.values[0] < missing / 2 { return plan.values }
+  @places.add_tiles(to)
+  @values_from_slots(to, plan.values[taken])
+}
+
+fn Weights.values_from_slots(self, active: Tiles, step_value: Int) -> Values {
+  var values = [0, 0, 0, step_value]
   for pedal in Pedal.all {
     for slot in tiles.slots_of(active, pedal, @slot_count()) { values[Int(pedal)] += @at(slot) }
   }
@@ -122,7 +150,7 @@ fn Weights.values_from_slots(self, active: Tiles, taken: Int) -> Values {
   values
 }
 
-inline fn Weights.values_from_cells(self, active: Tiles, upcoming: Words) -> Values {
+inline fn Weights.values_from_cells(self, active: Tiles, step: Words) -> Values {
   var coast = [u64(0); 2], backward = [u64(0); 2], forward = [u64(0); 2]
   for tile in active {
     @add_cell_to(edit coast, @places.cell_of(tiles.pair_of(tile, :coast)))
@@ -130,25 +158,26 @@ inline fn Weights.values_from_cells(self, active: Tiles, upcoming: Words) -> Val
     @add_cell_to(edit forward, @places.cell_of(tiles.pair_of(tile, :forward)))
   }
 
-  paid = [coast[0], backward[0], forward[0], upcoming[0]]
-  counts = [coast[1], backward[1], forward[1], upcoming[1]]
+  paid = [coast[0], backward[0], forward[0], step[0]]
+  counts = [coast[1], backward[1], forward[1], step[1]]
 
-  // Each sum has two lanes, with four seats in each. A count is at most 64, so it has seven bits.
+  // Sum k has lanes k and k + 4, with four seats in each. A count is at most 64, so it has seven
+  // bits.
   var halves = [u32(0); 8], unpaid = [i32(0); 8]
   for lane in 0..8 {
-    halves[lane] = u32.wrap(counts[lane / 2] >> (32 * (lane % 2)))
+    halves[lane] = u32.wrap(counts[lane % 4] >> (32 * (lane / 4)))
   }
 
   for byte in 0..4 {
     for lane in 0..8 {
       count = i32((halves[lane] >> (8 * byte)) & 0x7f)
-      unpaid[lane] += count * @recent.earnings[byte + 4 * (lane % 2)]
+      unpaid[lane] += count * @recent.earnings[byte + 4 * (lane / 4)]
     }
   }
 
   var values = [0; 4]
   for k in 0..4 {
-    values[k] = Int.wrap(paid[k] +% u64.wrap(Int(unpaid[2 * k] + unpaid[2 * k + 1])))
+    values[k] = Int.wrap(paid[k] +% u64.wrap(Int(unpaid[k] + unpaid[k + 4])))
   }
 
   values
@@ -166,17 +195,6 @@ inline fn add_to_each(edit words: [u64], cells: Cells, amount: Words) {
     for k in 0..words_per_cell { sum[k] = sum[k] +% words[Int(cell) + k] }
     for k in 0..words_per_cell { words[Int(cell) + k] = sum[k] }
   }
-}
-
-// Adds the upcoming step to the trail, in the oldest one's seat. No weight changes.
-inline fn Weights.advance(edit self) {
-  oldest: Age = trail.max_steps - 1
-  seat = @recent.seat(oldest)
-  one_tile = u64(1) << (8 * seat)
-  earnings = u64.wrap(Int(@recent.earnings[seat]))
-  add_to_each(edit @words, @recent.at(oldest), [earnings, 0 -% one_tile])
-  add_to_each(edit @words, @recent.upcoming(), [0, one_tile])
-  @recent.advance()
 }
 
 // Adds `change` to the weight of each of the latest step's tiles, and less to those of older steps.
@@ -198,7 +216,6 @@ pub inline fn Weights.update(edit self, change: i32) {
   if size <= trail.max_change and max_gain * size <= @headroom and @recent.earn(change) {
     @headroom -= max_gain * size
   } else {
-    hint.cold_path()
     @update_each_cell(change)
   }
 }

@@ -15,6 +15,11 @@ fn plain_update(values: [Int], history: [Slots], change: Int) -> List<Int> {
 
 fn Weights.all(self) -> List<Int> { List.filled_by(@slot_count(), slot => @at(u32(slot))) }
 
+fn Weights.step(edit self, from: Tiles, pedal: Pedal, to: Tiles) -> Values {
+  plan = @plan_step(from, pedal, to, _ => {})
+  @take_step(plan, to)
+}
+
 fn tiles_from(picks: [u8; 8]) -> Tiles {
   var active = [Tile(0); 8]
   for grid, pick in picks { active[grid] = 3 * u32(pick) }
@@ -37,9 +42,9 @@ fn expect_plain_updates(slot_count: SlotCount, steps: [Step]) {
         next = tiles_from(picks)
         history.push(tiles.slots_of(active, pedal, slot_count))
         expect weights.values(next)[..3] == plain_values(expected, next)
-        values = weights.take_step(active, pedal, next, _ => {})
+        values = weights.step(active, pedal, next)
         expect values[..3] == plain_values(expected, next)
-        expect values[3] == plain_values(expected, active)[Int(pedal)]
+        expect values[taken] == plain_values(expected, active)[Int(pedal)]
         active = next
       }
       :update(change) => {
@@ -89,7 +94,7 @@ fn after_steps(slot_count: SlotCount, steps: [Slots]) -> Weights {
   path = steps.map(slots => {
     var active = [Tile(0); 8]
     for grid, slot in slots {
-      while tiles.slot_of(active[grid], slot_count) != slot { active[grid] += 3 }
+      while tiles.slot_of(Int(active[grid]), slot_count) != slot { active[grid] += 3 }
     }
 
     active
@@ -98,7 +103,7 @@ fn after_steps(slot_count: SlotCount, steps: [Slots]) -> Weights {
   var weights = Weights.new(slot_count)
   _ = weights.start_ride(path[0])
   for at, active in path {
-    _ = weights.take_step(active, :coast, path.get(at + 1) else active, _ => {})
+    _ = weights.step(active, :coast, path.get(at + 1) else active)
   }
 
   weights
