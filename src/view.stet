@@ -9,8 +9,9 @@ import ./report
 import ./ride
 import ./unicycle
 
-// That's about 12 ms of training between frames.
-const steps_per_slice = 100_000
+// That's about 60 ms of training between frames, which is as long as a key should wait. The view
+// sleeps after each slice, and a core that has just slept can be much slower for a while.
+const steps_per_slice = 1_000_000
 
 const dial_width = 31
 const dial_bar_width = 10
