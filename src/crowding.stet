@@ -8,6 +8,8 @@ pub type Census { is_tried: List<Bool> } where is_tried.size == tiles.pair_count
 
 pub fn Census.new() -> Census { Census { is_tried: List.filled(tiles.pair_count, false) } }
 
+pub fn Census.clear(edit self) { @is_tried.fill(false) }
+
 pub inline fn Census.record(edit self, pair: Pair) { @is_tried[pair] = true }
 
 pub data Crowding {

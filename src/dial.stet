@@ -39,7 +39,7 @@ pub fn Dial.grow(edit self) {
 // would only repeat it.
 fn Dial.turn_to(edit self, position: Size) {
   @position = position
-  @trainer = Trainer.new(Settings { ..@trainer.settings, slot_count: @notch().slot_count })
+  @trainer.restart(@notch().slot_count)
   @is_paused = false
   @rewind()
 }

@@ -31,9 +31,17 @@ pub fn Directory.new(slot_count: SlotCount) -> Directory {
   Directory {
     slot_count,
     cell_by_pair: List.filled(tiles.pair_count, no_cell),
-    chains: List.filled(min(slot_count, chain_count), no_cell),
-    links: List.filled(min(slot_count, tiles.pair_count) + 1, u32(0)),
+    chains: List.filled(chain_count, no_cell),
+    links: List.filled(tiles.pair_count + 1, u32(0)),
   }
+}
+
+// Empties the directory, for a table of another size.
+pub fn Directory.restart(edit self, slot_count: SlotCount) {
+  @slot_count = slot_count
+  @last_cell = no_cell
+  @cell_by_pair.fill(no_cell)
+  @chains.fill(no_cell)
 }
 
 // This is no_cell until the pair's tile has been added.

@@ -58,6 +58,16 @@ pub fn Trainer.new(settings: Settings) -> Trainer uses nothing {
   }
 }
 
+// Starts on a new rider, in the last one's memory.
+pub fn Trainer.restart(edit self, slot_count: SlotCount) uses nothing {
+  @settings.slot_count = slot_count
+  @learned.restart(slot_count)
+  @steps_done = 0
+  @rng = random.new(@settings.seed)
+  @practice = Practice {}
+  @census.clear()
+}
+
 pub fn Trainer.is_done(self) -> Bool { @steps_done == @settings.steps }
 
 pub fn Trainer.crowding(self) -> Crowding { @census.crowding(@settings.slot_count) }

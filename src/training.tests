@@ -30,6 +30,24 @@ test "the same settings give the same rider, however the training is divided up"
   expect sliced.is_done() and sliced.learned == trained(settings).learned
 }
 
+test "a restarted trainer keeps nothing of the last rider" (
+  first: FewSlots,
+  second: FewSlots,
+  steps_before: FewSteps,
+  seed: u64,
+) {
+  var reused = Trainer.new(Settings { slot_count: first, steps: 300, seed })
+  reused.train(steps_before)
+  reused.restart(second)
+  reused.train(300)
+
+  fresh = trained(Settings { slot_count: second, steps: 300, seed })
+  expect reused.is_done() and reused.crowding() == fresh.crowding()
+  for slot in 0..second {
+    expect reused.learned.at(u32(slot)) == fresh.learned.at(u32(slot))
+  }
+}
+
 test "only the pairs that were tried in training count as crowding" {
   expect trained(Settings { slot_count: 64, steps: 0, seed: 1 }).crowding().pairs == 0
   expect trained(Settings { slot_count: 64, steps: 1, seed: 1 }).crowding().pairs == 8

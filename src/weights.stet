@@ -36,6 +36,9 @@ const one_tile_in: [Words; trail.max_steps] = [
 // This is no_cell's weight. It's so large that a sum shows whether any of its tiles had no cell.
 const missing = 1 << 50
 
+// In a new trail, no_cell stands for every tile of every seat.
+const no_cell_words: Words = [missing, tiles.grid_count * 0x0101_0101_0101_0101]
+
 // An update adds less than this many times its change to a weight, even if every tile is there.
 const max_gain = 29
 
@@ -47,23 +50,29 @@ pub const taken = 3
 pub type Weights {
   places: Directory,
   words: List<u64>,
-  recent: Trail,
+  recent: Trail = Trail.new(),
   // Every weight is at least this far from the ends of its range.
-  headroom: Size,
+  headroom: Size = i32.max_value(),
 } where words.size == directory.max_words
 
 pub fn Weights.new(slot_count: SlotCount) -> Weights {
   claim result.slot_count() == slot_count
 
   var words = List.filled(directory.max_words, u64(0))
-  words[no_cell] = missing
-  words[no_cell + 1] = tiles.grid_count * 0x0101_0101_0101_0101  // It fills every seat at first.
-  Weights {
-    places: Directory.new(slot_count),
-    words,
-    recent: Trail.new(),
-    headroom: i32.max_value(),
-  }
+  words[..words_per_cell].copy_from(no_cell_words)
+  Weights { places: Directory.new(slot_count), words }
+}
+
+// Makes this the same as a new table. Most of a table's memory is never written, and so costs
+// nothing, but a new table in the memory of a dropped one would have to clear all of it.
+pub fn Weights.restart(edit self, slot_count: SlotCount) {
+  claim @slot_count() == slot_count
+
+  @words[..@places.last_cell + words_per_cell].fill(0)
+  @words[..words_per_cell].copy_from(no_cell_words)
+  @places.restart(slot_count)
+  @recent = Trail.new()
+  @headroom = i32.max_value()
 }
 
 pub inline fn Weights.slot_count(self) -> SlotCount { @places.slot_count }
