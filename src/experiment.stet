@@ -1,7 +1,9 @@
 // The experiment: train a new rider for each size of table, and see how it does.
+import cores
 import parallel
 import ./crowding { Crowding }
 import ./ride { Score }
+import ./schedule { Schedule }
 import ./tiles { SlotCount }
 import ./training { Settings, Trainer }
 
@@ -31,10 +33,23 @@ pub fn halvings(largest: SlotCount) -> List<SlotCount> {
   sizes
 }
 
+// That's about 15 ms, which is far longer than it takes to move a rider to another core.
+const short_turn = 250_000
+
 // The riders share nothing, so they train on all cores with the same results as on one.
 pub fn sweep(settings: Settings) -> List<Outcome> {
-  parallel.map(halvings(settings.slot_count), size => run(Settings {
-    ..settings,
-    slot_count: size,
-  }))
+  core_count = cores.count()
+  finished = parallel.work_through(
+    Schedule.new(settings, core_count, short_turn),
+    at_once: core_count,
+    next: (edit turns) => turns.next_turn(),
+    run: (take waiting) => {
+      var rider = waiting
+      rider.take_turn()
+      rider
+    },
+    finish: (edit turns, take rider) => turns.end_turn(rider),
+  )
+
+  finished.into_outcomes()
 }

@@ -1,0 +1,36 @@
+type CoreCount = Size where 1 <= it <= 6
+
+// The picks say which of the turns that are under way ends first.
+test "however the turns overlap, each size has the outcome that it has by itself" (
+  core_count: CoreCount,
+  picks: List<u8>,
+) {
+  settings = Settings { slot_count: 20, steps: 100, seed: 3 }
+  var schedule = Schedule.new(settings, core_count, 30), riding = List<Rider>(), turns = 0
+  loop {
+    while riding.size < core_count { riding.push(schedule.next_turn() else break) }
+    if riding.is_empty() { break }
+    var rider = riding.remove(Int(picks.get(turns) else 0) % riding.size)
+    rider.take_turn()
+    schedule.end_turn(rider)
+    turns += 1
+  }
+
+  expect schedule.spare_trainers.size <= 2 * core_count
+  expect schedule.into_outcomes()
+    == experiment.halvings(20)
+      .map(slot_count => experiment.run(Settings { ..settings, slot_count }))
+}
+
+test "five riders on four cores take about a quarter longer than four, and not twice as long" {
+  var schedule = Schedule.new(Settings { slot_count: 16, steps: 80, seed: 1 }, 4, 10), rounds = 0
+  while schedule.outcomes.has(none) {
+    var riding = List<Rider>()
+    for _ in 0..4 { riding.push(schedule.next_turn() else break) }
+    for edit rider in riding { rider.take_turn() }
+    for rider in take riding { schedule.end_turn(rider) }
+    rounds += 1
+  }
+
+  expect rounds == 10
+}
