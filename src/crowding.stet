@@ -1,6 +1,7 @@
 // Measures the collisions. This is the experimenter's notebook: the rider never reads it, so it
 // isn't counted in the rider's memory.
-import ./tiles { Pair, SlotCount }
+import ./directory { Directory }
+import ./tiles { Pair }
 
 // Which pairs of a tile and an action the rider has tried. Many are never reached, and those don't
 // crowd anything.
@@ -22,22 +23,22 @@ pub data Crowding {
   worst: Size,
 }
 
-// Sorting brings a slot's pairs together, with no need for a count for every slot of a large table.
-pub fn Census.crowding(self, slot_count: SlotCount) -> Crowding {
-  var slots = List<u32>()
+// It counts by cell, since a large table has far more slots. Every pair that was tried has a cell.
+pub fn Census.crowding(self, places: Directory) -> Crowding {
+  var loads = List.filled(directory.number_of(places.last_cell) + 1, u32(0))
   for pair, is_tried in @is_tried {
-    if is_tried { slots.push(tiles.slot_of(pair, slot_count)) }
+    if is_tried { loads[directory.number_of(places.cell_of(pair))] += 1 }
   }
 
-  slots.sort()
-  var private_slots = 0, shared_slots = 0, worst = 0
-  for occupants in slots.chunks_by(slot => slot) {
-    if occupants.size == 1 { private_slots += 1 } else { shared_slots += 1 }
-    worst = max(worst, occupants.size)
+  private_slots = loads.count(load => load == 1)
+  shared_slots = loads.count(load => load > 1)
+  Crowding {
+    pairs: loads.sum(load => Int(load)),
+    empty_slots: places.slot_count - private_slots - shared_slots,
+    private_slots,
+    shared_slots,
+    worst: loads.max() else panic("there's a load for no_cell"),
   }
-
-  empty_slots = slot_count - private_slots - shared_slots
-  Crowding { pairs: slots.size, empty_slots, private_slots, shared_slots, worst }
 }
 
 pub fn Crowding.slot_count(self) -> Int { @empty_slots + @private_slots + @shared_slots }

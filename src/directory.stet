@@ -11,6 +11,9 @@ pub const max_words = (tiles.pair_count + 1) * words_per_cell
 pub type Cell = u32 where it <= max_words - words_per_cell
 pub const no_cell = Cell(0)
 
+// Counts the cells from no_cell, which is 0.
+pub inline fn number_of(cell: Cell) -> Int { Int(cell) / words_per_cell }
+
 // One cell for each grid.
 pub type Cells = [Cell; tiles.grid_count]
 
@@ -18,7 +21,10 @@ pub type Cells = [Cell; tiles.grid_count]
 // of the slot in its low byte, and above that the next cell in the chain.
 const chain_count = tiles.max_slots / 256
 
-// The lists have room for every pair, but the parts that are never written take up no memory.
+// This is more than there can be, which saves memory. The allocator clears all of a smaller list,
+// but one this large comes straight from the system, and only costs the pages that are written.
+const link_room = 3 * tiles.pair_count
+
 pub type Directory {
   pub readonly slot_count: SlotCount,
   pub readonly last_cell: Cell = no_cell,
@@ -32,7 +38,7 @@ pub fn Directory.new(slot_count: SlotCount) -> Directory {
     slot_count,
     cell_by_pair: List.filled(tiles.pair_count, no_cell),
     chains: List.filled(chain_count, no_cell),
-    links: List.filled(tiles.pair_count + 1, u32(0)),
+    links: List.filled(link_room, u32(0)),
   }
 }
 
@@ -53,7 +59,7 @@ pub fn Directory.find(self, slot: u32) -> Cell {
 
   var cell = @chains[slot % chain_count]
   while cell != no_cell {
-    link = @links[cell / words_per_cell]
+    link = @links[number_of(cell)]
     if link % 256 == slot / chain_count { break }
     cell = link / 256
   }
@@ -69,7 +75,7 @@ pub fn Directory.add_slot(edit self, slot: u32) -> Cell {
   if found != no_cell { return found }
 
   @last_cell += words_per_cell
-  @links[@last_cell / words_per_cell] = @chains[slot % chain_count] * 256 + slot / chain_count
+  @links[number_of(@last_cell)] = @chains[slot % chain_count] * 256 + slot / chain_count
   @chains[slot % chain_count] = @last_cell
   @last_cell
 }

@@ -39,6 +39,7 @@ inline fn Attempt.step(edit self, learned: Weights) -> Frame {
 
 pub fn Ride.record(learned: Weights, seed: u64, number: Size) -> Ride uses nothing {
   var attempt = Attempt.start(seed, number), frames = List<Frame>()
+  frames.reserve(max_steps)
   while not attempt.is_over() { frames.push(attempt.step(learned)) }
   Ride { frames }
 }

@@ -15,13 +15,13 @@ pub fn Rider.take_turn(edit self) {
 }
 
 pub type Schedule {
-  settings: Settings,
   sizes: List<SlotCount>,
-  core_count: Size,
+  // How many riders can be under way at once. That's one more than there are cores.
+  trainer_count: Size,
   short_turn: Size,
   started: Size = 0,
   waiting: List<Rider> = [],
-  spare_trainers: List<Trainer> = [],
+  spare_trainers: List<Trainer>,
   outcomes: List<Outcome?>,
 }
 
@@ -29,27 +29,31 @@ pub fn Schedule.new(settings: Settings, core_count: Size, short_turn: Size) -> S
   require short_turn > 0
 
   sizes = experiment.halvings(settings.slot_count)
-  Schedule { settings, sizes, core_count, short_turn, outcomes: List.filled(sizes.size, none) }
+  trainer_count = min(core_count + 1, sizes.size)
+  Schedule {
+    sizes,
+    trainer_count,
+    short_turn,
+    spare_trainers: List.filled_by(trainer_count, _ => Trainer.new(settings)),
+    outcomes: List.filled(sizes.size, none),
+  }
 }
 
 // Returns none if every rider has finished, or is taking a turn.
 pub fn Schedule.next_turn(edit self) -> Rider? {
-  if @started < @sizes.size { return @start_rider() }
+  if @started < @sizes.size and not @spare_trainers.is_empty() { return @start_rider() }
   @waiting.swap_remove(try @waiting.find_min_by(rider => rider.trainer.steps_done))
 }
 
 fn Schedule.start_rider(edit self) -> Rider {
-  index = @started
+  // The table with one slot is the slowest, so it goes first, and then the others in order.
+  index = (@started - 1).floor_mod(@sizes.size)
+  var trainer = @spare_trainers.pop() else panic("a rider only starts if there's a spare trainer")
+  trainer.restart(@sizes[index])
+  is_among_last = @sizes.size - @started <= @trainer_count
+  steps_per_turn = if is_among_last { @short_turn } else { trainer.settings.steps }
   @started += 1
-  is_among_last = @sizes.size - index <= @core_count + 1
-  steps_per_turn = if is_among_last { @short_turn } else { @settings.steps }
-  Rider { index, trainer: @trainer_for(@sizes[index]), steps_per_turn }
-}
-
-fn Schedule.trainer_for(edit self, slot_count: SlotCount) -> Trainer {
-  var trainer = @spare_trainers.pop() else return Trainer.new(Settings { ..@settings, slot_count })
-  trainer.restart(slot_count)
-  trainer
+  Rider { index, trainer, steps_per_turn }
 }
 
 pub fn Schedule.end_turn(edit self, take rider: Rider) {
@@ -60,5 +64,10 @@ pub fn Schedule.end_turn(edit self, take rider: Rider) {
 
 // The largest table's is first.
 pub fn Schedule.into_outcomes(take self) -> List<Outcome> {
-  @outcomes.map(outcome => outcome else panic("every rider has finished"))
+  var outcomes = List<Outcome>()
+  for outcome in take @outcomes {
+    outcomes.push(outcome else panic("every rider has finished"))
+  }
+
+  outcomes
 }

@@ -16,7 +16,7 @@ test "however the turns overlap, each size has the outcome that it has by itself
     turns += 1
   }
 
-  expect schedule.spare_trainers.size <= 2 * core_count
+  expect schedule.spare_trainers.size <= core_count + 1
   expect schedule.into_outcomes()
     == experiment.halvings(20)
       .map(slot_count => experiment.run(Settings { ..settings, slot_count }))

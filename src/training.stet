@@ -70,7 +70,7 @@ pub fn Trainer.restart(edit self, slot_count: SlotCount) uses nothing {
 
 pub fn Trainer.is_done(self) -> Bool { @steps_done == @settings.steps }
 
-pub fn Trainer.crowding(self) -> Crowding { @census.crowding(@settings.slot_count) }
+pub fn Trainer.crowding(self) -> Crowding { @census.crowding(@learned.places) }
 
 // Takes up to max_steps more steps. How the training is divided up doesn't affect the result.
 pub simd fn Trainer.train(edit self, max_steps: Size) uses nothing {

@@ -48,7 +48,7 @@ pub type Values = [Int; 4]
 pub const taken = 3
 
 pub type Weights {
-  places: Directory,
+  pub readonly places: Directory,
   words: List<u64>,
   recent: Trail = Trail.new(),
   // Every weight is at least this far from the ends of its range.
