@@ -44,7 +44,10 @@ pub fn Directory.new(slot_count: SlotCount) -> Directory {
 
 // Empties the directory, for a table of another size.
 pub fn Directory.restart(edit self, slot_count: SlotCount) {
+  claim @slot_count == slot_count
+
   @slot_count = slot_count
+  if @last_cell == no_cell { return }
   @last_cell = no_cell
   @cell_by_pair.fill(no_cell)
   @chains.fill(no_cell)
@@ -55,7 +58,7 @@ pub inline fn Directory.cell_of(self, pair: Pair) -> Cell { @cell_by_pair[pair] 
 
 // This is no_cell until the slot has been added.
 pub fn Directory.find(self, slot: u32) -> Cell {
-  require slot < @slot_count
+  proved require slot < @slot_count
 
   var cell = @chains[slot % chain_count]
   while cell != no_cell {
@@ -69,7 +72,7 @@ pub fn Directory.find(self, slot: u32) -> Cell {
 
 // Returns the slot's cell, which is a new one unless it has one already.
 pub fn Directory.add_slot(edit self, slot: u32) -> Cell {
-  require slot < @slot_count
+  proved require slot < @slot_count
 
   found = @find(slot)
   if found != no_cell { return found }

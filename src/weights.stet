@@ -78,6 +78,8 @@ pub fn Weights.restart(edit self, slot_count: SlotCount) {
 pub inline fn Weights.slot_count(self) -> SlotCount { @places.slot_count }
 
 pub fn Weights.at(self, slot: u32) -> Int {
+  proved require slot < @slot_count()
+
   cell = @places.find(slot)
   if cell == no_cell { 0 } else { @weight_in(cell) }
 }
@@ -211,14 +213,16 @@ inline fn add_to_each(edit words: [u64], cells: Cells, amount: Words) {
 pub inline fn Weights.update(edit self, change: i32) {
   // Only the weights of recently active tiles change.
   tested claim every slot in 0..@slot_count() {
-    if every age in 0..@recent.size { @tiles_in(slot, age) == 0 } {
+    if every age in 0..@recent.size { not @recent.at(age).has(@places.find(u32(slot))) } {
       @at(u32(slot)) == (old self).at(u32(slot))
     }
   }
 
   // Every weight ends up as the slow calculation says.
   tested claim every slot in 0..@slot_count() {
-    @at(u32(slot)) == within_range((old self).at(u32(slot)) + @owed(slot, @recent.size, change))
+    @at(u32(slot)) == within_range(
+      (old self).at(u32(slot)) + owed(@recent, @recent.size, @places.find(u32(slot)), change)
+    )
   }
 
   size = Int(change).abs()
@@ -247,18 +251,16 @@ fn Weights.update_each_cell(edit self, change: i32) {
   @headroom = max(i32.max_value() - largest, 0)
 }
 
-// The slow, obvious calculation: what one slot is owed by the latest steps of the trail.
-spec fn Weights.owed(self, slot: Int, steps: Int, change: Int) -> Int {
+// The slow, obvious calculation: what one cell is owed by the latest steps of the trail.
+spec fn owed(recent: Trail, steps: Int, cell: Cell, change: Int) -> Int {
   claim if change >= 0 { result >= 0 } else { result <= 0 }
 
-  if steps <= 0 or steps > @recent.size { return 0 }
+  if steps <= 0 or steps > recent.size { return 0 }
   age = steps - 1
-  @owed(slot, age, change) + @tiles_in(slot, age) * faded(change, age)
+  owed(recent, age, cell, change) + tiles_in(recent.at(age), cell) * faded(change, age)
 }
 
-spec fn Weights.tiles_in(self, slot: Int, age: Age) -> Int {
-  @recent.at(age).count(cell => cell == @places.find(u32(slot)))
-}
+spec fn tiles_in(cells: [Cell], cell: Cell) -> Int { cells.count(other => other == cell) }
 
 spec fn faded(change: Int, age: Age) -> Int { change * 3.pow(age) / 4.pow(age) }
 
