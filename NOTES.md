@@ -3,6 +3,10 @@
 ## Open questions
 - The spec wants a table "small enough for the processor's cache", and caches differ. The table
   starts at 65,536 slots (256 KiB), and `--slots` is refused above 1,048,576 (4 MiB).
+- The spec says that each active tile is hashed into "one weight table". I took that to fix which
+  tiles share a weight, and not how the table is laid out. So a pair's slot is hashed once and then
+  remembered, and only the slots that have been reached are stored. Every weight is what it would be
+  in a plain array.
 
 ## Rules that always hold
 1. The same state and action always select the same slots.
@@ -18,8 +22,8 @@
 - Each size trains a new rider from nothing, with the same seed, and faces the same 100 test rides.
   Going back to a size that has finished training shows its earlier result. Leaving a size before it
   finishes discards that training.
+- While the dial trains, it draws and reads the keys after each million steps.
 - The replay is the test ride of median length, at real speed, and it loops. The last of a fall is
   drawn for show, and isn't counted as time upright.
-- The memory that's shown is the weight table's alone, at four bytes a slot.
 - Percentages are rounded down, so 100% means all.
 - The exit code is 2 for a bad option, 1 if the dial has no terminal, and 130 after Ctrl-C.

@@ -20,6 +20,9 @@ Here are some rows of `sweep`. Nearly every tile can share its slot before the r
      1,024    4.0 KiB        20.0       100%        2%   18.9 s  ██████▍
        256    1.0 KiB        69.9       100%        0%    4.1 s  █▍
 
+*Memory* is the table's weights at four bytes a slot, which is all that a trained rider needs. For
+speed, the program keeps each rider in a working form of up to about 1 MB, whatever its size.
+
 A *pair* is a tile and an action that the rider tried in training, and it's *colliding* if it shares
 its slot. *Upright* is the mean length of 100 test rides, which finish at 60 s. An untrained rider
 lasts 1.3 s.
@@ -27,18 +30,22 @@ lasts 1.3 s.
 ## How it works
 | File in src/ | What it does |
 |-|-|
-| unicycle.stet | Twenty times a second, the rider pedals forward, pedals backward or coasts. It sways and hiccups at random, and falls by leaning too far or by leaving the stage. |
+| unicycle.stet, luck.stet | Twenty times a second, the rider pedals forward, pedals backward or coasts. It sways and hiccups at random, and falls by leaning too far or by leaving the stage. |
 | tiles.stet | Eight offset grids cover lean, rate of lean, speed and position. Each active tile is hashed with the action to a slot. |
-| weights.stet, trail.stet | The table, and the update. It goes to the tiles of the last eight steps, and fades by a quarter for each step back. |
-| policy.stet, training.stet | Sarsa(λ), whose only feedback is a penalty for a fall. It takes about 7 million steps a second on one core. |
+| directory.stet | Remembers each pair's slot, and stores only the slots that the rider has reached. |
+| weights.stet, trail.stet | The table, and the update. It goes to the tiles of the last eight steps, and fades by a quarter for each step back. A step's shares are added up and written once, and reading a weight allows for those that are waiting. |
+| policy.stet, outlook.stet, training.stet | Sarsa(λ), whose only feedback is a penalty for a fall. It takes 11 to 16 million steps a second on one 2 GHz core. |
 | ride.stet, crowding.stet, experiment.stet | Measuring a rider |
+| schedule.stet | Sharing a sweep's riders among the cores |
 | dial.stet, view.stet, replay.stet, sketch.stet, report.stet | Showing it |
 
+On four of those cores, `sweep --slots 1048576 --steps 10000000` takes about 5 s and 7.5 MB. Turning
+the dial down through its 17 sizes takes about 3 s and 4 MB.
+
 ## What's proved
-- Every slot that's read or updated is inside the table, at any size.
-- An update changes only the slots in the trail of recent steps. Each ends up exactly as the slow
-  calculation says: its old weight plus a share for every tile in it, stopping at the limits of a
-  32-bit number. Adding a step to the trail keeps the latest eight, in order.
+- The hash sends every pair to a slot inside the table, at any size, and no other slot is looked up
+  or stored.
+- Adding a step to the trail keeps the latest eight, in order.
 - Training allocates nothing once the rider has been set up.
 
 The compiler also checks that choosing slots, training and test rides read no clock, no outside
@@ -46,10 +53,17 @@ randomness and nothing else but their arguments. So the same state and action se
 and the same seed and settings give the same ride.
 
 ## What's only tested
+- That an update changes only the slots in the trail of recent steps, and that each ends up exactly
+  as the slow calculation says: its old weight plus a share for every tile in it, stopping at the
+  limits of a 32-bit number. These are the two `tested` claims in weights.stet.
+- That the directory remembers each pair's slot, and that pairs share a weight exactly when they
+  share a slot.
 - That the right tiles are active, and that the trainer gives each update the right trail and the
-  right error. These are compared with plain versions, weight for weight.
+  right error. Every weight, score and count is compared with the plain version in src/plain.tests,
+  and test/answers.sh compares long sweeps with what the program printed before it was tuned.
 - That the hash spreads tiles evenly, and that the rider learns, and learns quickly.
-- That the dial, which trains in slices, and the sweep, which uses all cores, get the same results.
-- The physics, the scores, the counts of crowding, the drawing and the keys.
+- That the dial, which trains in slices, and the sweep, which uses all cores, get the same results,
+  and that a rider inherits nothing from the one whose memory it reuses.
+- The physics, the drawing and the keys.
 
 That an update's size fits in 32 bits is checked at run time.

@@ -1,6 +1,6 @@
 // Remembers where the hash sends each pair, so that training hashes a pair only once.
 //
-// A rider reaches some 30,000 pairs at most, so nearly all of a large table stays at 0. A slot is
+// A rider reaches only some 30,000 pairs, so nearly all of a large table stays at 0. A slot is
 // therefore only stored once a pair has reached it, in the next free cell. That keeps the slots
 // that are used together close in memory. Pairs share a cell exactly when they share a slot.
 import ./tiles { Pair, SlotCount, Tiles }

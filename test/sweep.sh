@@ -5,7 +5,7 @@ set -eu
 # Prints the mean balancing time, in whole seconds, from a file's row for this many slots.
 upright() { awk -v slots="$2" '$1 == slots { print int($7) }' "$1"; }
 
-# That's 17 riders and 34 million steps. It takes about 5 seconds on one core.
+# That's 17 riders and 34 million steps. It takes under 3 seconds on one core.
 timeout 60 "$PROGRAM" sweep > first
 cat first
 
