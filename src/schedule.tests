@@ -1,9 +1,12 @@
 type CoreCount = Size where 1 <= it <= 6
 
+// Five riders take at most four turns each.
+type Picks = List<u8> where it.size <= 20
+
 // The picks say which of the turns that are under way ends first.
 test "however the turns overlap, each size has the outcome that it has by itself" (
   core_count: CoreCount,
-  picks: List<u8>,
+  picks: Picks,
 ) {
   settings = Settings { slot_count: 20, steps: 100, seed: 3 }
   var schedule = Schedule.new(settings, core_count, 30), riding = List<Rider>(), turns = 0
