@@ -3,7 +3,7 @@
 // A rider reaches only some 30,000 pairs, so nearly all of a large table stays at 0. A slot is
 // therefore only stored once a pair has reached it, in the next free cell. That keeps the slots
 // that are used together close in memory. Pairs share a cell exactly when they share a slot.
-import ./tiles { Pair, SlotCount, Tiles }
+import ./tiles { Pair, SlotCount, Tile, Tiles }
 
 // A cell is known by where its words start. Each pair needs at most one, and the first is no_cell.
 pub const words_per_cell = 2
@@ -32,8 +32,68 @@ pub type Directory {
   chains: List<Cell>,
   links: List<u32>,
 } where cell_by_pair.size == tiles.pair_count
+  claim @chains.size == chain_count and @links.size == link_room
+  claim @is_in_use(@last_cell)
+  claim every first in @chains { @is_in_use(first) }
+  // Each link leads to an earlier cell, so every chain ends.
+  claim every number in 1..=number_of(@last_cell) {
+    @links[number] / 256 < number * words_per_cell and @is_in_use(@links[number] / 256)
+  }
+  claim every slot in 0..@slot_count { @is_in_use(@cell_for(slot)) }
+  // No two slots have the same cell.
+  claim every slot in 0..@slot_count {
+    every other in 0..@slot_count {
+      if @cell_for(slot) == @cell_for(other) { slot == other or @cell_for(slot) == no_cell }
+    }
+  }
+  // What's remembered for a pair is the cell of the slot that it's hashed to.
+  claim every pair, cell in @cell_by_pair {
+    cell == no_cell or cell == @cell_for(tiles.slot_of(pair, @slot_count))
+  }
+  // A tile's pairs get their cells together.
+  claim every pair, cell in @cell_by_pair {
+    (cell == no_cell) == (@cell_by_pair[pair - pair % tiles.pedal_count] == no_cell)
+  }
+
+// Whether this is no_cell, or one of the cells that have been given out.
+pub spec fn Directory.is_in_use(self, cell: Int) -> Bool {
+  0 <= cell <= @last_cell and cell % words_per_cell == 0
+}
+
+// The cell that a slot is stored in, or no_cell if it hasn't been reached.
+pub spec fn Directory.cell_for(self, slot: Int) -> Int {
+  search(@links, @chains.get(slot % chain_count) else no_cell, slot / chain_count)
+}
+
+// Whether every pair of these tiles has a cell.
+pub spec fn Directory.has_tiles(self, active: Tiles) -> Bool {
+  every tile in active { @cell_of(Int(tile)) != no_cell }
+}
+
+// Whether every slot and every pair that had a cell still has the same one.
+pub spec fn Directory.keeps_cells_of(self, earlier: Directory) -> Bool {
+  @slot_count == earlier.slot_count
+    and @last_cell >= earlier.last_cell
+    and (every slot in 0..@slot_count {
+      @cell_for(slot) == earlier.cell_for(slot)
+        or (earlier.cell_for(slot) == no_cell and @cell_for(slot) > earlier.last_cell)
+    })
+    and every pair in 0..tiles.pair_count {
+      @cell_of(pair) == earlier.cell_of(pair) or earlier.cell_of(pair) == no_cell
+    }
+}
+
+// Pairs share a cell exactly when they share a slot.
+pub proof fn cells_are_shared_as_slots_are(places: Directory, a: Pair, b: Pair) {
+  require places.cell_of(a) != no_cell, places.cell_of(b) != no_cell
+
+  claim (places.cell_of(a) == places.cell_of(b))
+    == (tiles.slot_of(a, places.slot_count) == tiles.slot_of(b, places.slot_count))
+}
 
 pub fn Directory.new(slot_count: SlotCount) -> Directory {
+  claim result.slot_count == slot_count and result.last_cell == no_cell
+
   Directory {
     slot_count,
     cell_by_pair: List.filled(tiles.pair_count, no_cell),
@@ -44,7 +104,7 @@ pub fn Directory.new(slot_count: SlotCount) -> Directory {
 
 // Empties the directory, for a table of another size.
 pub fn Directory.restart(edit self, slot_count: SlotCount) {
-  claim @slot_count == slot_count
+  claim @slot_count == slot_count and @last_cell == no_cell
 
   @slot_count = slot_count
   if @last_cell == no_cell { return }
@@ -59,9 +119,14 @@ pub inline fn Directory.cell_of(self, pair: Pair) -> Cell { @cell_by_pair[pair] 
 // This is no_cell until the slot has been added.
 pub fn Directory.find(self, slot: u32) -> Cell {
   proved require slot < @slot_count
+  claim result == @cell_for(slot)
+  claim terminates
 
   var cell = @chains[slot % chain_count]
   while cell != no_cell {
+    invariant @is_in_use(cell) and search(@links, cell, slot / chain_count) == @cell_for(slot)
+    decreases cell
+
     link = @links[number_of(cell)]
     if link % 256 == slot / chain_count { break }
     cell = link / 256
@@ -71,8 +136,10 @@ pub fn Directory.find(self, slot: u32) -> Cell {
 }
 
 // Returns the slot's cell, which is a new one unless it has one already.
-pub fn Directory.add_slot(edit self, slot: u32) -> Cell {
+fn Directory.add_slot(edit self, slot: u32) -> Cell {
   proved require slot < @slot_count
+  claim result == @cell_for(slot) and result != no_cell
+  claim @keeps_cells_of(old self) and @cell_by_pair == old @cell_by_pair
 
   found = @find(slot)
   if found != no_cell { return found }
@@ -80,15 +147,66 @@ pub fn Directory.add_slot(edit self, slot: u32) -> Cell {
   @last_cell += words_per_cell
   @links[number_of(@last_cell)] = @chains[slot % chain_count] * 256 + slot / chain_count
   @chains[slot % chain_count] = @last_cell
+
+  prove every other in 0..@slot_count {
+    @cell_for(other) == if other == slot { @last_cell } else { (old self).cell_for(other) }
+  } by {
+    number = number_of(@last_cell)
+    first = (old @chains)[other % chain_count]
+    search_ignores_later_link(old @links, number, @links[number], first, other / chain_count)
+  }
+
   @last_cell
 }
 
 // Gives a cell to each pair of these tiles.
 pub fn Directory.add_tiles(edit self, active: Tiles) {
-  for tile in active {
-    if @cell_by_pair[tile] != no_cell { continue }
-    for pair in tile..tile + tiles.pedal_count {
-      @cell_by_pair[pair] = @add_slot(tiles.slot_of(pair, @slot_count))
-    }
+  claim @has_tiles(active) and @keeps_cells_of(old self)
+
+  for grid, tile in active {
+    invariant @keeps_cells_of(old self)
+    invariant every done in 0..grid { @cell_by_pair[active[done]] != no_cell }
+
+    if @cell_by_pair[tile] == no_cell { @add_tile(tile) }
   }
+}
+
+fn Directory.add_tile(edit self, tile: Tile) {
+  claim @cell_by_pair[tile] != no_cell and @keeps_cells_of(old self)
+
+  var cells = [no_cell; tiles.pedal_count]
+  for k in 0..tiles.pedal_count {
+    invariant @keeps_cells_of(old self)
+    invariant every done in 0..k {
+      cells[done] != no_cell
+        and cells[done] == @cell_for(tiles.slot_of(Int(tile) + done, @slot_count))
+    }
+
+    cells[k] = @add_slot(tiles.slot_of(Int(tile) + k, @slot_count))
+  }
+
+  for k, cell in cells { @cell_by_pair[Int(tile) + k] = cell }
+}
+
+// The first cell, from this one on down its chain, whose slot has these high bits.
+spec fn search(links: [u32], cell: Int, high_bits: Int) -> Int {
+  decreases max(cell, 0)
+
+  if cell <= no_cell { return no_cell }
+  link = links.get(cell / words_per_cell) else return no_cell
+  if link % 256 == high_bits { return cell }
+  if link / 256 < cell { search(links, link / 256, high_bits) } else { no_cell }
+}
+
+// A search only reads the links of earlier cells, so a new cell's link makes no difference to it.
+proof fn search_ignores_later_link(
+  links: [u32],
+  number: Int,
+  link: u32,
+  cell: Int,
+  high_bits: Int,
+) {
+  require 0 <= number < links.size, cell < number * words_per_cell
+
+  claim search(links.with_item_at(number, link), cell, high_bits) == search(links, cell, high_bits)
 }
