@@ -40,6 +40,13 @@ pub inline fn Trail.at(self, age: Age) -> read Cells {
 
 pub inline fn Trail.seat(self, age: Age) -> Seat { (@newest + ring_size - age) % max_steps }
 
+// The age of the step that's in this seat.
+pub spec fn Trail.age_in(self, seat: Seat) -> Age {
+  claim @seat(result) == seat
+
+  (@newest + ring_size - seat) % max_steps
+}
+
 // The step that `advance` will add.
 pub inline fn Trail.upcoming(self) -> edit Cells { @steps[(@newest + 1) % ring_size] }
 
@@ -48,6 +55,13 @@ pub inline fn Trail.advance(edit self) {
   claim @size == min(old @size + 1, max_steps)
   claim @at(0) == (old self).upcoming()
   claim every age in 1..max_steps { @at(age) == (old self).at(age - 1) }
+
+  // It takes the oldest one's seat with nothing earned, and the others keep what's theirs.
+  claim @seat(0) == (old self).seat(max_steps - 1)
+  claim every age in 1..max_steps { @seat(age) == (old self).seat(age - 1) }
+  claim every seat in 0..max_steps {
+    @earnings[seat] == if seat == @seat(0) { 0 } else { (old @earnings)[seat] }
+  }
 
   @newest = (@newest + 1) % ring_size
   @size = min(@size + 1, max_steps)
@@ -58,14 +72,21 @@ pub inline fn Trail.advance(edit self) {
 
 // Ends a ride. Its steps keep their seats and their earnings until they drop off.
 pub inline fn Trail.clear(edit self) {
-  claim @size == 0
+  claim self == Trail { ..old self, size: 0 }
 
   @size = 0
 }
 
-// Each step's share of an update is three quarters of the next one's, so it's 3^age / 4^age. This
-// has each seat's fraction. A shift divides by the denominator, and rounds a negative number toward
-// 0 if the rounding is added first.
+// Each step's share of an update is three quarters of the next one's.
+pub spec fn faded(change: Int, age: Age) -> Int { change * 3.power(age) / 4.power(age) }
+
+// Only the steps of this ride get a share.
+pub spec fn Trail.due(self, age: Age, change: Int) -> Int {
+  if age < @size { faded(change, age) } else { 0 }
+}
+
+// This has each seat's fraction of an update. A shift divides by the denominator, and rounds a
+// negative number toward 0 if the rounding is added first.
 type Fading {
   numerators: [Numerator; max_steps],
   shifts: [Shift; max_steps],
@@ -103,6 +124,8 @@ fn make_fadings() -> [[Fading; max_steps]; max_steps + 1] {
 
 // A seat's share of a change of any size. It's rounded toward 0, so all the shares pull one way.
 pub inline fn Trail.share(self, seat: Seat, change: i32) -> Int {
+  claim result == @due(@age_in(seat), change)
+
   fading = fadings[@size][@seat(0)]
   product = Int(change) * fading.numerators[seat]
   (product + ((product >> 63) & Int(fading.roundings[seat]))) >> fading.shifts[seat]
@@ -110,11 +133,21 @@ pub inline fn Trail.share(self, seat: Seat, change: i32) -> Int {
 
 // Adds each seat's share to its earnings, or changes nothing and returns false if there's no room.
 pub inline fn Trail.earn(edit self, change: Change) -> Bool {
+  claim self == Trail { ..old self, earnings: @earnings }
+  claim every seat in 0..max_steps {
+    @earnings[seat] == (old @earnings)[seat] + if result { @due(@age_in(seat), change) } else { 0 }
+  }
+
   fading = fadings[@size][@seat(0)]
   var totals = [i32(0); max_steps]
   for seat in 0..max_steps {
+    invariant every done in 0..seat {
+      totals[done] == @earnings[done] + @due(@age_in(done), change)
+    }
+
     product = change * fading.numerators[seat]
     rounding = (product >> 31) & fading.roundings[seat]
+    prove (product + rounding) >> fading.shifts[seat] == @share(seat, change)
     totals[seat] = @earnings[seat] + ((product + rounding) >> fading.shifts[seat])
   }
 
