@@ -8,7 +8,7 @@ import ./tiles { Pair, SlotCount, Tile, Tiles }
 // A cell is known by where its words start. Each pair needs at most one, and the first is no_cell.
 pub const words_per_cell = 2
 pub const max_words = (tiles.pair_count + 1) * words_per_cell
-pub type Cell = u32 where it <= max_words - words_per_cell
+pub type Cell = u32 where it <= max_words - words_per_cell and it % words_per_cell == 0
 pub const no_cell = Cell(0)
 
 // Counts the cells from no_cell, which is 0.
@@ -33,8 +33,7 @@ pub type Directory {
   links: List<u32>,
 } where cell_by_pair.size == tiles.pair_count
   claim @chains.size == chain_count and @links.size == link_room
-  claim @is_in_use(@last_cell)
-  claim every first in @chains { @is_in_use(first) }
+  claim every first in @chains { first <= @last_cell }
   // Each link leads to an earlier cell, so every chain ends.
   claim every number in 1..=number_of(@last_cell) {
     @links[number] / 256 < number * words_per_cell and @is_in_use(@links[number] / 256)

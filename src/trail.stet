@@ -47,6 +47,13 @@ pub spec fn Trail.age_in(self, seat: Seat) -> Age {
   (@newest + ring_size - seat) % max_steps
 }
 
+// How many tiles of the step in this seat are in this cell.
+pub spec fn Trail.tiles_in(self, seat: Seat, cell: Int) -> Int {
+  claim 0 <= result <= tiles.grid_count
+
+  @at(@age_in(seat)).count(other => other == cell)
+}
+
 // The step that `advance` will add.
 pub inline fn Trail.upcoming(self) -> edit Cells { @steps[(@newest + 1) % ring_size] }
 
@@ -61,6 +68,15 @@ pub inline fn Trail.advance(edit self) {
   claim every age in 1..max_steps { @seat(age) == (old self).seat(age - 1) }
   claim every seat in 0..max_steps {
     @earnings[seat] == if seat == @seat(0) { 0 } else { (old @earnings)[seat] }
+  }
+
+  claim every seat in 0..max_steps {
+    @at(@age_in(seat))
+      == if seat == @seat(0) {
+        (old self).upcoming()
+      } else {
+        (old self).at((old self).age_in(seat))
+      }
   }
 
   @newest = (@newest + 1) % ring_size

@@ -1,7 +1,7 @@
 import ./directory { Cell }
 
 fn Trail.push(edit self, step: Int) {
-  @upcoming() = [Cell(step); 8]
+  @upcoming() = [Cell(2 * step); 8]
   @advance()
 }
 
@@ -10,12 +10,12 @@ test "a trail keeps the last eight steps, newest first" {
   for step in 0..20 {
     trail.push(step)
     expect trail.size == min(step + 1, 8)
-    for age in 0..trail.size { expect trail.at(age) == [Cell(step - age); 8] }
+    for age in 0..trail.size { expect trail.at(age) == [Cell(2 * (step - age)); 8] }
   }
 
   trail.clear()
   trail.push(99)
-  expect trail.size == 1 and trail.at(0) == [99; 8]
+  expect trail.size == 1 and trail.at(0) == [198; 8]
 }
 
 test "a step earns its share of each change, even if they're all the largest" {

@@ -9,6 +9,8 @@
 // as it drops off. Until then, a cell counts how many of each step's tiles are in it:
 //
 //     weight = what's been paid in + the sum of (count * earnings) over the trail's seats
+part proofs/weights
+
 import ./directory { Cell, Cells, Directory, no_cell, words_per_cell }
 import ./tiles { Pair, SlotCount, Tiles }
 import ./trail { Age, Seat, Trail }
@@ -54,6 +56,25 @@ pub type Weights {
   // Every weight is at least this far from the ends of its range.
   headroom: Size = i32.max_value(),
 } where words.size == directory.max_words
+  // Each cell's counts agree with the trail.
+  claim every cell: Cell { @words[cell + 1] == counts_of(@recent, cell) }
+  claim every age in 0..trail.max_steps {
+    every cell in @recent.at(age) { cell <= @places.last_cell }
+  }
+  // A cell is blank until it's given out.
+  claim every cell: Cell {
+    if cell > @places.last_cell { @words[cell] == 0 }
+  }
+
+// A cell's second word.
+spec fn counts_of(recent: Trail, cell: Int) -> Int {
+  sum_of_eight(seat => recent.tiles_in(seat, cell) << (8 * seat))
+}
+
+// Adds up an amount for each seat, age or grid. It's written out so that proofs need no induction.
+spec fn sum_of_eight(amount: fn(Seat) -> Int) -> Int {
+  amount(0) + amount(1) + amount(2) + amount(3) + amount(4) + amount(5) + amount(6) + amount(7)
+}
 
 pub fn Weights.new(slot_count: SlotCount) -> Weights {
   claim result.slot_count() == slot_count
@@ -68,11 +89,25 @@ pub fn Weights.new(slot_count: SlotCount) -> Weights {
 pub fn Weights.restart(edit self, slot_count: SlotCount) {
   claim @slot_count() == slot_count
 
+  prove every cell: Cell {
+    if cell > @places.last_cell { @words[cell + 1] == 0 }
+  } by {
+    prove every seat in 0..trail.max_steps { @recent.tiles_in(seat, cell) == 0 }
+  }
+
   @words[..@places.last_cell + words_per_cell].fill(0)
   @words[..words_per_cell].copy_from(no_cell_words)
   @places.restart(slot_count)
   @recent = Trail.new()
   @headroom = i32.max_value()
+
+  prove every cell: Cell {
+    counts_of(@recent, cell) == if cell == no_cell { no_cell_words[1] } else { 0 }
+  } by {
+    prove every seat in 0..trail.max_steps {
+      @recent.tiles_in(seat, cell) == if cell == no_cell { tiles.grid_count } else { 0 }
+    }
+  }
 }
 
 pub inline fn Weights.slot_count(self) -> SlotCount { @places.slot_count }
@@ -105,6 +140,8 @@ pub inline fn Weights.values(self, active: Tiles) -> Values {
 
 // Starts a ride at these tiles. Later updates don't reach the steps before it.
 pub inline fn Weights.start_ride(edit self, active: Tiles) -> Values {
+  claim @places.keeps_cells_of(old @places)
+
   @recent.clear()
   @places.add_tiles(active)
   @values_from_cells(active, [0, 0])
@@ -124,6 +161,11 @@ pub inline fn Weights.plan_step(
   to: Tiles,
   on_pair: fn(Pair),
 ) -> Plan {
+  claim @places == old @places
+  claim every grid, cell in @recent.upcoming() {
+    cell == @places.cell_of(tiles.pair_of(from[grid], pedal))
+  }
+
   var sum = [u64(0); words_per_cell]
   for grid in 0..tiles.grid_count {
     pair = tiles.pair_of(from[grid], pedal)
@@ -138,6 +180,20 @@ pub inline fn Weights.plan_step(
 
 // Adds the planned step to the trail, in the oldest one's seat. No weight changes.
 pub inline fn Weights.take_step(edit self, plan: Plan, to: Tiles) -> Values {
+  proved require every cell in @recent.upcoming() { cell <= @places.last_cell }
+  claim @places.keeps_cells_of(old @places)
+
+  @seat_upcoming_step()
+  if plan.values[0] < missing / 2 { return plan.values }
+  @places.add_tiles(to)
+  @values_from_slots(to, plan.values[taken])
+}
+
+// Pays in the oldest step's earnings, and gives its seat to the upcoming step.
+inline fn Weights.seat_upcoming_step(edit self) {
+  proved require every cell in @recent.upcoming() { cell <= @places.last_cell }
+  claim @places == old @places
+
   oldest: Age = trail.max_steps - 1
   seat = @recent.seat(oldest)
   one_tile = one_tile_in[seat]
@@ -147,9 +203,9 @@ pub inline fn Weights.take_step(edit self, plan: Plan, to: Tiles) -> Values {
   add_to_each(edit @words, @recent.upcoming(), one_tile)
   @recent.advance()
 
-  if plan.values[0] < missing / 2 { return plan.values }
-  @places.add_tiles(to)
-  @values_from_slots(to, plan.values[taken])
+  prove every cell: Cell { @words[cell + 1] == counts_of(@recent, cell) } by {
+    counts_after_reseating(old @recent, @recent, seat, cell)
+  }
 }
 
 fn Weights.values_from_slots(self, active: Tiles, step_value: Int) -> Values {
@@ -198,10 +254,31 @@ inline fn Weights.add_cell_to(self, edit sum: Words, cell: Cell) {
   for k in 0..words_per_cell { sum[k] = sum[k] +% @words[Int(cell) + k] }
 }
 
+// A word after an amount has been added to it this many times.
+spec fn plus_times(word: Int, times: Int, amount: Int) -> Int {
+  (word + times * amount) % (1 << 64)
+}
+
 inline fn add_to_each(edit words: [u64], cells: Cells, amount: Words) {
   require words.size == directory.max_words
+  claim every cell: Cell {
+    every k in 0..words_per_cell {
+      words[cell + k]
+        == plus_times((old words)[cell + k], cells.count(other => other == cell), amount[k])
+    }
+  }
 
-  for cell in cells {
+  for grid, cell in cells {
+    invariant every each: Cell {
+      every k in 0..words_per_cell {
+        words[each + k] == plus_times(
+          (old words)[each + k],
+          cells[..grid].count(other => other == each),
+          amount[k],
+        )
+      }
+    }
+
     var sum = amount
     for k in 0..words_per_cell { sum[k] = sum[k] +% words[Int(cell) + k] }
     for k in 0..words_per_cell { words[Int(cell) + k] = sum[k] }
@@ -211,6 +288,8 @@ inline fn add_to_each(edit words: [u64], cells: Cells, amount: Words) {
 // Adds `change` to the weight of each of the latest step's tiles, and less to those of older steps.
 // A slot gets a share for every tile that's in it.
 pub inline fn Weights.update(edit self, change: i32) {
+  claim @places == old @places
+
   // Only the weights of recently active tiles change.
   tested claim every slot in 0..@slot_count() {
     if every age in 0..@recent.size { not @recent.at(age).has(@places.find(u32(slot))) } {
@@ -236,6 +315,8 @@ pub inline fn Weights.update(edit self, change: i32) {
 // Pays an update in at once, and stops each weight at the end of its range. This is for a table
 // that may be diverging. Any other comes here once in thousands of steps, to measure its headroom.
 fn Weights.update_each_cell(edit self, change: i32) {
+  claim @places == old @places and @recent == old @recent
+
   var largest = 0
   for index in words_per_cell..=Int(@places.last_cell) by words_per_cell {
     cell = Cell(index)
