@@ -60,7 +60,7 @@ pub spec fn Directory.is_in_use(self, cell: Int) -> Bool {
 }
 
 // The cell that a slot is stored in, or no_cell if it hasn't been reached.
-pub spec fn Directory.cell_for(self, slot: Int) -> Int {
+pub spec fn Directory.cell_for(self, slot: Int) -> Cell {
   search(@links, @chains.get(slot % chain_count) else no_cell, slot / chain_count)
 }
 
@@ -188,13 +188,14 @@ fn Directory.add_tile(edit self, tile: Tile) {
 }
 
 // The first cell, from this one on down its chain, whose slot has these high bits.
-spec fn search(links: [u32], cell: Int, high_bits: Int) -> Int {
-  decreases max(cell, 0)
+spec fn search(links: [u32], cell: Cell, high_bits: Int) -> Cell {
+  decreases cell
 
-  if cell <= no_cell { return no_cell }
+  if cell == no_cell { return no_cell }
   link = links.get(cell / words_per_cell) else return no_cell
   if link % 256 == high_bits { return cell }
-  if link / 256 < cell { search(links, link / 256, high_bits) } else { no_cell }
+  next = Cell.of(link / 256) else return no_cell
+  if next < cell { search(links, next, high_bits) } else { no_cell }
 }
 
 // A search only reads the links of earlier cells, so a new cell's link makes no difference to it.
@@ -202,7 +203,7 @@ proof fn search_ignores_later_link(
   links: [u32],
   number: Int,
   link: u32,
-  cell: Int,
+  cell: Cell,
   high_bits: Int,
 ) {
   require 0 <= number < links.size, cell < number * words_per_cell

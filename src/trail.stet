@@ -54,6 +54,11 @@ pub spec fn Trail.tiles_in(self, seat: Seat, cell: Int) -> Int {
   @at(@age_in(seat)).count(other => other == cell)
 }
 
+// Whether the same steps are in the same seats.
+pub spec fn Trail.has_steps_of(self, other: Trail) -> Bool {
+  @newest == other.newest and every age in 0..max_steps { @at(age) == other.at(age) }
+}
+
 // The step that `advance` will add.
 pub inline fn Trail.upcoming(self) -> edit Cells { @steps[(@newest + 1) % ring_size] }
 
@@ -150,6 +155,7 @@ pub inline fn Trail.share(self, seat: Seat, change: i32) -> Int {
 // Adds each seat's share to its earnings, or changes nothing and returns false if there's no room.
 pub inline fn Trail.earn(edit self, change: Change) -> Bool {
   claim self == Trail { ..old self, earnings: @earnings }
+  claim result or self == old self
   claim every seat in 0..max_steps {
     @earnings[seat] == (old @earnings)[seat] + if result { @due(@age_in(seat), change) } else { 0 }
   }

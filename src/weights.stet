@@ -53,7 +53,6 @@ pub type Weights {
   pub readonly places: Directory,
   words: List<u64>,
   recent: Trail = Trail.new(),
-  // Every weight is at least this far from the ends of its range.
   headroom: Size = i32.max_value(),
 } where words.size == directory.max_words
   // Each cell's counts agree with the trail.
@@ -65,9 +64,39 @@ pub type Weights {
   claim every cell: Cell {
     if cell > @places.last_cell { @words[cell] == 0 }
   }
+  // Every weight is at least `headroom` from the ends of its range.
+  claim every cell: Cell {
+    if cell != no_cell {
+      i32.min_value() + @headroom <= @cell_weight(cell) <= i32.max_value() - @headroom
+    }
+  }
+
+// A slot's weight, as `at` reads it. The claims on the table's methods are about these.
+pub spec fn Weights.weight(self, slot: Int) -> Int {
+  cell = @places.cell_for(slot)
+  if cell == no_cell { 0 } else { @cell_weight(cell) }
+}
+
+pub spec fn Weights.has_weights_of(self, other: Weights) -> Bool {
+  every slot in 0..@slot_count() { @weight(slot) == other.weight(slot) }
+}
+
+spec fn Weights.cell_weight(self, cell: Cell) -> Int {
+  Int.wrap(@words[cell]) + unpaid_to(@recent, cell)
+}
+
+// The earnings that are still waiting in the trail.
+spec fn unpaid_to(recent: Trail, cell: Int) -> Int {
+  opaque
+
+  claim result.abs() <= 1 << 27
+
+  sum_of_eight(seat => recent.tiles_in(seat, cell) * recent.earnings[seat])
+}
 
 // A cell's second word.
 spec fn counts_of(recent: Trail, cell: Int) -> Int {
+  opaque
   sum_of_eight(seat => recent.tiles_in(seat, cell) << (8 * seat))
 }
 
@@ -78,9 +107,11 @@ spec fn sum_of_eight(amount: fn(Seat) -> Int) -> Int {
 
 pub fn Weights.new(slot_count: SlotCount) -> Weights {
   claim result.slot_count() == slot_count
+  claim every slot in 0..slot_count { result.weight(slot) == 0 }
 
   var words = List.filled(directory.max_words, u64(0))
   words[..words_per_cell].copy_from(no_cell_words)
+  proof new_trail_has_only_no_cell(Trail.new())
   Weights { places: Directory.new(slot_count), words }
 }
 
@@ -88,39 +119,40 @@ pub fn Weights.new(slot_count: SlotCount) -> Weights {
 // nothing, but a new table in the memory of a dropped one would have to clear all of it.
 pub fn Weights.restart(edit self, slot_count: SlotCount) {
   claim @slot_count() == slot_count
+  claim every slot in 0..slot_count { @weight(slot) == 0 }
 
-  prove every cell: Cell {
-    if cell > @places.last_cell { @words[cell + 1] == 0 }
-  } by {
-    prove every seat in 0..trail.max_steps { @recent.tiles_in(seat, cell) == 0 }
-  }
-
+  proof spare_cells_are_blank(self)
   @words[..@places.last_cell + words_per_cell].fill(0)
   @words[..words_per_cell].copy_from(no_cell_words)
   @places.restart(slot_count)
   @recent = Trail.new()
   @headroom = i32.max_value()
-
-  prove every cell: Cell {
-    counts_of(@recent, cell) == if cell == no_cell { no_cell_words[1] } else { 0 }
-  } by {
-    prove every seat in 0..trail.max_steps {
-      @recent.tiles_in(seat, cell) == if cell == no_cell { tiles.grid_count } else { 0 }
-    }
-  }
+  proof new_trail_has_only_no_cell(@recent)
 }
 
 pub inline fn Weights.slot_count(self) -> SlotCount { @places.slot_count }
 
 pub fn Weights.at(self, slot: u32) -> Int {
   proved require slot < @slot_count()
+  claim result == @weight(slot)
 
   cell = @places.find(slot)
   if cell == no_cell { 0 } else { @weight_in(cell) }
 }
 
 inline fn Weights.weight_in(self, cell: Cell) -> Int {
+  claim result == @cell_weight(cell)
+
+  proof each_byte_is_a_count(@recent, cell, @words[cell + 1])
   Int.wrap(@words[cell]) + @sum_over_seats(cell, seat => Int(@recent.earnings[seat]))
+}
+
+// What an update would add to a cell's weight, if the range had no end.
+inline fn Weights.gain_in(self, cell: Cell, change: i32) -> Int {
+  claim result == due_to(@recent, cell, change)
+
+  proof each_byte_is_a_count(@recent, cell, @words[cell + 1])
+  @sum_over_seats(cell, seat => @recent.share(seat, change))
 }
 
 // Adds up a seat's amount for each of its step's tiles that's in this cell.
@@ -140,11 +172,26 @@ pub inline fn Weights.values(self, active: Tiles) -> Values {
 
 // Starts a ride at these tiles. Later updates don't reach the steps before it.
 pub inline fn Weights.start_ride(edit self, active: Tiles) -> Values {
-  claim @places.keeps_cells_of(old @places)
+  claim @has_weights_of(old self) and @places.keeps_cells_of(old @places)
+
+  @end_ride()
+  @add_tiles(active)
+  @values_from_cells(active, [0, 0])
+}
+
+inline fn Weights.end_ride(edit self) {
+  claim @places == old @places and @recent.size == 0 and @has_weights_of(old self)
 
   @recent.clear()
+  proof same_steps_count_the_same(old @recent, @recent)
+}
+
+inline fn Weights.add_tiles(edit self, active: Tiles) {
+  claim @places.has_tiles(active) and @places.keeps_cells_of(old @places)
+  claim @recent == old @recent and @has_weights_of(old self)
+
+  proof spare_cells_are_blank(self)
   @places.add_tiles(active)
-  @values_from_cells(active, [0, 0])
 }
 
 // A step that has been planned, and is yet to be taken. Its values are wrong if it leads to a tile
@@ -161,7 +208,7 @@ pub inline fn Weights.plan_step(
   to: Tiles,
   on_pair: fn(Pair),
 ) -> Plan {
-  claim @places == old @places
+  claim @places == old @places and @has_weights_of(old self)
   claim every grid, cell in @recent.upcoming() {
     cell == @places.cell_of(tiles.pair_of(from[grid], pedal))
   }
@@ -172,27 +219,28 @@ pub inline fn Weights.plan_step(
     on_pair(pair)
     cell = @places.cell_of(pair)
     @recent.upcoming()[grid] = cell
-    @add_cell_to(edit sum, cell)
+    add_cell_to(edit sum, @words, cell)
   }
 
+  proof same_steps_count_the_same(old @recent, @recent)
   Plan { values: @values_from_cells(to, sum) }
 }
 
 // Adds the planned step to the trail, in the oldest one's seat. No weight changes.
 pub inline fn Weights.take_step(edit self, plan: Plan, to: Tiles) -> Values {
   proved require every cell in @recent.upcoming() { cell <= @places.last_cell }
-  claim @places.keeps_cells_of(old @places)
+  claim @has_weights_of(old self) and @places.keeps_cells_of(old @places)
 
   @seat_upcoming_step()
   if plan.values[0] < missing / 2 { return plan.values }
-  @places.add_tiles(to)
+  @add_tiles(to)
   @values_from_slots(to, plan.values[taken])
 }
 
 // Pays in the oldest step's earnings, and gives its seat to the upcoming step.
 inline fn Weights.seat_upcoming_step(edit self) {
   proved require every cell in @recent.upcoming() { cell <= @places.last_cell }
-  claim @places == old @places
+  claim @places == old @places and @has_weights_of(old self)
 
   oldest: Age = trail.max_steps - 1
   seat = @recent.seat(oldest)
@@ -203,8 +251,27 @@ inline fn Weights.seat_upcoming_step(edit self) {
   add_to_each(edit @words, @recent.upcoming(), one_tile)
   @recent.advance()
 
+  prove one_tile[0] == 0 by { cases seat }
+  prove (old @recent).age_in(seat) == oldest and @recent.seat(0) == seat
+  prove every cell: Cell {
+    (old @recent).tiles_in(seat, cell) == (old @recent).at(oldest).count(other => other == cell)
+      and @recent.tiles_in(seat, cell) == (old @recent).upcoming().count(other => other == cell)
+  }
+
+  prove every cell: Cell {
+    every other in 0..trail.max_steps {
+      other == seat or @recent.tiles_in(other, cell) == (old @recent).tiles_in(other, cell)
+    }
+  }
+
   prove every cell: Cell { @words[cell + 1] == counts_of(@recent, cell) } by {
     counts_after_reseating(old @recent, @recent, seat, cell)
+  }
+
+  prove every cell: Cell {
+    if cell != no_cell { @cell_weight(cell) == (old self).cell_weight(cell) }
+  } by {
+    weight_after_reseating(old @recent, @recent, seat, cell, (old @words)[cell], @words[cell])
   }
 }
 
@@ -220,9 +287,9 @@ fn Weights.values_from_slots(self, active: Tiles, step_value: Int) -> Values {
 inline fn Weights.values_from_cells(self, active: Tiles, step: Words) -> Values {
   var coast = [u64(0); 2], backward = [u64(0); 2], forward = [u64(0); 2]
   for tile in active {
-    @add_cell_to(edit coast, @places.cell_of(tiles.pair_of(tile, :coast)))
-    @add_cell_to(edit backward, @places.cell_of(tiles.pair_of(tile, :backward)))
-    @add_cell_to(edit forward, @places.cell_of(tiles.pair_of(tile, :forward)))
+    add_cell_to(edit coast, @words, @places.cell_of(tiles.pair_of(tile, :coast)))
+    add_cell_to(edit backward, @words, @places.cell_of(tiles.pair_of(tile, :backward)))
+    add_cell_to(edit forward, @words, @places.cell_of(tiles.pair_of(tile, :forward)))
   }
 
   paid = [coast[0], backward[0], forward[0], step[0]]
@@ -250,8 +317,10 @@ inline fn Weights.values_from_cells(self, active: Tiles, step: Words) -> Values 
   values
 }
 
-inline fn Weights.add_cell_to(self, edit sum: Words, cell: Cell) {
-  for k in 0..words_per_cell { sum[k] = sum[k] +% @words[Int(cell) + k] }
+inline fn add_cell_to(edit sum: Words, words: [u64], cell: Cell) {
+  require words.size == directory.max_words
+
+  for k in 0..words_per_cell { sum[k] = sum[k] +% words[Int(cell) + k] }
 }
 
 // A word after an amount has been added to it this many times.
@@ -288,43 +357,79 @@ inline fn add_to_each(edit words: [u64], cells: Cells, amount: Words) {
 // Adds `change` to the weight of each of the latest step's tiles, and less to those of older steps.
 // A slot gets a share for every tile that's in it.
 pub inline fn Weights.update(edit self, change: i32) {
-  claim @places == old @places
+  claim @places == old @places and @is_update_of(old self, change)
 
   // Only the weights of recently active tiles change.
   tested claim every slot in 0..@slot_count() {
-    if every age in 0..@recent.size { not @recent.at(age).has(@places.find(u32(slot))) } {
-      @at(u32(slot)) == (old self).at(u32(slot))
+    if every age in 0..@recent.size { not @recent.at(age).has(@places.cell_for(slot)) } {
+      @weight(slot) == (old self).weight(slot)
     }
   }
 
   // Every weight ends up as the slow calculation says.
   tested claim every slot in 0..@slot_count() {
-    @at(u32(slot)) == within_range(
-      (old self).at(u32(slot)) + owed(@recent, @recent.size, @places.find(u32(slot)), change)
+    @weight(slot) == within_range(
+      (old self).weight(slot) + owed(@recent, @recent.size, @places.cell_for(slot), change)
     )
   }
 
+  if not @update_later(change) { @update_each_cell(change) }
+}
+
+// Lets an update wait in the trail. If it might take a weight to the end of its range, or the trail
+// has no room for it, this changes nothing and returns false.
+inline fn Weights.update_later(edit self, change: i32) -> Bool {
+  claim @places == old @places
+    and @recent.has_steps_of(old @recent)
+    and @recent.size == old @recent.size
+  claim if result { @is_update_of(old self, change) } else { self == old self }
+
   size = Int(change).abs()
-  if size <= trail.max_change and max_gain * size <= @headroom and @recent.earn(change) {
-    @headroom -= max_gain * size
-  } else {
-    @update_each_cell(change)
+  if size > trail.max_change or max_gain * size > @headroom { return false }
+  if not @recent.earn(change) { return false }
+  @headroom -= max_gain * size
+
+  proof same_steps_count_the_same(old @recent, @recent)
+  prove every cell: Cell {
+    unpaid_to(@recent, cell) == unpaid_to(old @recent, cell) + due_to(old @recent, cell, change)
+      and due_to(old @recent, cell, change).abs() <= max_gain * size
+  } by {
+    unpaid_after_earning(old @recent, @recent, cell, change)
+    gain_is_limited(old @recent, cell, change)
   }
+
+  true
 }
 
 // Pays an update in at once, and stops each weight at the end of its range. This is for a table
 // that may be diverging. Any other comes here once in thousands of steps, to measure its headroom.
 fn Weights.update_each_cell(edit self, change: i32) {
   claim @places == old @places and @recent == old @recent
+  claim @is_update_of(old self, change)
 
+  proof spare_cells_are_blank(self)
+  prove every cell: Cell {
+    if cell > @places.last_cell { due_to(@recent, cell, change) == 0 }
+  } by {
+    unfold due_to(@recent, cell, change)
+  }
+
+  @headroom = 0
   var largest = 0
-  for index in words_per_cell..=Int(@places.last_cell) by words_per_cell {
-    cell = Cell(index)
+  for number in 1..directory.number_of(@places.last_cell) + 1 {
+    invariant every cell: Cell {
+      if no_cell < cell < number * words_per_cell {
+        @cell_weight(cell)
+            == within_range((old self).cell_weight(cell) + due_to(@recent, cell, change))
+          and @cell_weight(cell).abs() <= largest
+      } else {
+        @words[cell] == (old @words)[cell]
+      }
+    }
+
+    cell = Cell(number * words_per_cell)
     before = @weight_in(cell)
-    after = (before + @sum_over_seats(cell, seat => @recent.share(seat, change))).clamp(
-      i32.min_value(),
-      i32.max_value(),
-    )
+    after = (before + @gain_in(cell, change)).clamp(i32.min_value(), i32.max_value())
     @words[cell] = @words[cell] +% u64.wrap(after - before)
     largest = max(largest, after.abs())
   }
@@ -332,17 +437,30 @@ fn Weights.update_each_cell(edit self, change: i32) {
   @headroom = max(i32.max_value() - largest, 0)
 }
 
+spec fn Weights.is_update_of(self, before: Weights, change: Int) -> Bool {
+  every cell: Cell {
+    if cell != no_cell {
+      @cell_weight(cell)
+        == within_range(before.cell_weight(cell) + due_to(before.recent, cell, change))
+    }
+  }
+}
+
+// A cell's shares of an update, added up by seat.
+spec fn due_to(recent: Trail, cell: Int, change: Int) -> Int {
+  opaque
+  sum_of_eight(seat => recent.tiles_in(seat, cell) * recent.due(recent.age_in(seat), change))
+}
+
 // The slow, obvious calculation: what one cell is owed by the latest steps of the trail.
 spec fn owed(recent: Trail, steps: Int, cell: Cell, change: Int) -> Int {
-  claim if change >= 0 { result >= 0 } else { result <= 0 }
-
-  if steps <= 0 or steps > recent.size { return 0 }
-  age = steps - 1
-  owed(recent, age, cell, change) + tiles_in(recent.at(age), cell) * faded(change, age)
+  sum_of_eight(age => if age < steps {
+    tiles_in(recent.at(age), cell) * trail.faded(change, age)
+  } else {
+    0
+  })
 }
 
 spec fn tiles_in(cells: [Cell], cell: Cell) -> Int { cells.count(other => other == cell) }
-
-spec fn faded(change: Int, age: Age) -> Int { change * 3.pow(age) / 4.pow(age) }
 
 spec fn within_range(total: Int) -> Int { min(max(total, i32.min_value()), i32.max_value()) }

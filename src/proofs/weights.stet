@@ -20,3 +20,153 @@ proof fn counts_after_reseating(before: Trail, after: Trail, seat: Seat, cell: C
   prove counts_of(after, cell) == others + come * one by { cases seat }
   prove plus_times(counts_of(before, cell), gone, 0 -% one) == others by { cases seat }
 }
+
+// The step that leaves a seat pays in just what was waiting there.
+proof fn weight_after_reseating(
+  before: Trail,
+  after: Trail,
+  seat: Seat,
+  cell: Cell,
+  paid: u64,
+  now_paid: u64,
+) {
+  require every other in 0..trail.max_steps {
+    other == seat
+      or (after.tiles_in(other, cell) == before.tiles_in(other, cell)
+        and after.earnings[other] == before.earnings[other])
+  }
+
+  require after.earnings[seat] == 0, Int.wrap(paid).abs() < missing
+  require now_paid
+    == plus_times(paid, before.tiles_in(seat, cell), u64.wrap(Int(before.earnings[seat])))
+
+  claim Int.wrap(now_paid) + unpaid_to(after, cell) == Int.wrap(paid) + unpaid_to(before, cell)
+
+  count = before.tiles_in(seat, cell)
+  prove unpaid_to(after, cell) == unpaid_to(before, cell) - count * before.earnings[seat] by {
+    cases seat
+  }
+
+  prove Int.wrap(now_paid) == Int.wrap(paid) + count * before.earnings[seat] by { cases count }
+}
+
+proof fn same_steps_count_the_same(before: Trail, after: Trail) {
+  require after.has_steps_of(before)
+
+  claim every cell: Cell { counts_of(after, cell) == counts_of(before, cell) }
+  claim if after.earnings == before.earnings {
+    every cell: Cell { unpaid_to(after, cell) == unpaid_to(before, cell) }
+  }
+
+  prove every cell: Cell {
+    every seat in 0..trail.max_steps { after.tiles_in(seat, cell) == before.tiles_in(seat, cell) }
+  }
+}
+
+proof fn new_trail_has_only_no_cell(recent: Trail) {
+  require recent == Trail.new()
+
+  claim every cell: Cell {
+    counts_of(recent, cell) == if cell == no_cell { no_cell_words[1] } else { 0 }
+  }
+
+  claim every cell: Cell { unpaid_to(recent, cell) == 0 }
+
+  prove every cell: Cell {
+    every seat in 0..trail.max_steps {
+      recent.tiles_in(seat, cell) == if cell == no_cell { tiles.grid_count } else { 0 }
+    }
+  }
+}
+
+proof fn spare_cells_are_blank(learned: Weights) {
+  claim every cell: Cell {
+    if cell > learned.places.last_cell {
+      every seat in 0..trail.max_steps { learned.recent.tiles_in(seat, cell) == 0 }
+    }
+  }
+
+  claim every cell: Cell {
+    if cell > learned.places.last_cell {
+      learned.words[cell + 1] == 0 and learned.cell_weight(cell) == 0
+    }
+  }
+
+  prove every cell: Cell {
+    if cell > learned.places.last_cell {
+      counts_of(learned.recent, cell) == 0
+        and unpaid_to(learned.recent, cell) == 0
+        and every seat in 0..trail.max_steps { learned.recent.tiles_in(seat, cell) == 0 }
+    }
+  } by {
+    absent_cell_has_no_counts(learned.recent, cell)
+  }
+}
+
+proof fn absent_cell_has_no_counts(recent: Trail, cell: Cell) {
+  require every age in 0..trail.max_steps {
+    every other in recent.at(age) { other != cell }
+  }
+
+  claim every seat in 0..trail.max_steps { recent.tiles_in(seat, cell) == 0 } by {
+    count_range(recent.at(recent.age_in(seat)), other => other == cell)
+  }
+
+  claim counts_of(recent, cell) == 0 and unpaid_to(recent, cell) == 0
+}
+
+proof fn each_byte_is_a_count(recent: Trail, cell: Cell, counts: u64) {
+  require counts == counts_of(recent, cell)
+
+  claim every seat in 0..trail.max_steps {
+    (counts >> (8 * seat)) & 0xff == recent.tiles_in(seat, cell)
+  } by {
+    cases seat
+  }
+}
+
+proof fn unpaid_after_earning(before: Trail, after: Trail, cell: Cell, change: Int) {
+  require after.has_steps_of(before)
+  require every seat in 0..trail.max_steps {
+    after.earnings[seat] == before.earnings[seat] + before.due(before.age_in(seat), change)
+  }
+
+  claim unpaid_to(after, cell) == unpaid_to(before, cell) + due_to(before, cell, change)
+
+  prove every seat in 0..trail.max_steps {
+    after.tiles_in(seat, cell) == before.tiles_in(seat, cell)
+  }
+}
+
+// Adding the shares up by age gives the same as adding them up by seat.
+proof fn due_by_age(recent: Trail, cell: Cell, change: Int) {
+  claim due_to(recent, cell, change)
+      == sum_of_eight(age => recent.tiles_in(recent.seat(age), cell) * recent.due(age, change)) by {
+    cases recent.seat(0)
+  }
+}
+
+proof fn gain_is_limited(recent: Trail, cell: Cell, change: Int) {
+  claim due_to(recent, cell, change).abs() <= max_gain * change.abs()
+
+  due_by_age(recent, cell, change)
+  size = change.abs()
+  prove every age in 0..trail.max_steps {
+    -tiles.grid_count * trail.faded(size, age)
+      <= recent.tiles_in(recent.seat(age), cell) * recent.due(age, change)
+      <= tiles.grid_count * trail.faded(size, age)
+  } by {
+    share_is_limited(recent.tiles_in(recent.seat(age), cell), change, age)
+  }
+
+  prove tiles.grid_count * sum_of_eight(age => trail.faded(size, age)) <= max_gain * size
+}
+
+proof fn share_is_limited(count: Int, change: Int, age: Age) {
+  require 0 <= count <= tiles.grid_count
+
+  claim (count * trail.faded(change, age)).abs()
+    <= tiles.grid_count * trail.faded(change.abs(), age)
+
+  prove trail.faded(change, age).abs() == trail.faded(change.abs(), age) by { cases age }
+}
