@@ -98,6 +98,7 @@ pub inline fn pair_of(tile: Tile, pedal: Pedal) -> Pair { Int(tile) + Int(pedal)
 
 pub inline fn slots_of(tiles: Tiles, pedal: Pedal, slot_count: SlotCount) -> Slots uses nothing {
   claim every slot in result { slot < slot_count }
+  claim every grid, slot in result { slot == slot_of(pair_of(tiles[grid], pedal), slot_count) }
 
   var slots = [u32(0); grid_count]
   for grid in 0..grid_count {

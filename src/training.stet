@@ -47,6 +47,9 @@ pub type Trainer {
   practice: Practice,
   census: Census,
 }
+  claim if @practice.steps_left > 0 { @learned.places.has_tiles(@stance().active) }
+
+spec fn Trainer.stance(self) -> Stance { @practice.stances[current(@settings.steps - @steps_done)] }
 
 pub fn Trainer.new(settings: Settings) -> Trainer uses nothing {
   Trainer {
@@ -84,6 +87,9 @@ pub simd fn Trainer.train(edit self, max_steps: Size) uses nothing {
 }
 
 inline fn Trainer.start_practice(edit self) {
+  claim @practice.steps_left == ride.max_steps
+  claim @settings == old @settings and @steps_done == old @steps_done
+
   state = Unicycle.mount(edit @rng)
   whim = draw_whim(edit @rng)
   edit stance = @practice.stances[current(@settings.steps - @steps_done)]
@@ -97,6 +103,9 @@ inline fn Trainer.start_practice(edit self) {
 
 // Takes this many steps of the practice ride, unless the rider falls first.
 inline fn Trainer.ride_on(edit self, steps: Size) {
+  proved require 0 < steps <= @practice.steps_left
+  claim @settings == old @settings and old @steps_done < @steps_done <= old @steps_done + steps
+
   // The loop works on local copies, which can stay in registers.
   all_steps = @settings.steps
   var rng = @rng, pedal = @practice.pedal, left = all_steps - @steps_done
@@ -105,6 +114,8 @@ inline fn Trainer.ride_on(edit self, steps: Size) {
 
   // Other orders of these lines took up to a tenth longer.
   while left > left_at_pause {
+    invariant @learned.places.has_tiles(stances[current(left)].active)
+
     (from, to) = (current(left), current(left - 1))
     state = stances[from].outlook.state_after(pedal)
     if state.fall() is not none { break }
@@ -138,6 +149,9 @@ inline fn Trainer.ride_on(edit self, steps: Size) {
 
 // A fall leads to no tiles, so the step is planned as if it stayed where it was.
 inline fn Trainer.take_falling_step(edit self) {
+  proved require @practice.steps_left > 0
+  claim @settings == old @settings and @steps_done == old @steps_done + 1
+
   left = @settings.steps - @steps_done
   active = @practice.stances[current(left)].active
   plan = @learned.plan_step(active, @practice.pedal, active, pair => @census.record(pair))

@@ -13,7 +13,7 @@ part proofs/weights
 
 import ./directory { Cell, Cells, Directory, no_cell, words_per_cell }
 import ./tiles { Pair, SlotCount, Tiles }
-import ./trail { Age, Seat, Trail }
+import ./trail { Age, Earnings, Seat, Trail }
 import ./unicycle { Pedal }
 
 pub const bytes_per_slot = 4
@@ -70,6 +70,13 @@ pub type Weights {
       i32.min_value() + @headroom <= @cell_weight(cell) <= i32.max_value() - @headroom
     }
   }
+  // No step with no_cell in it ever earns, so no_cell's weight stays `missing`.
+  claim @words[no_cell] == missing
+  claim every seat in 0..trail.max_steps {
+    if @recent.tiles_in(seat, no_cell) > 0 {
+      @recent.age_in(seat) >= @recent.size and @recent.earnings[seat] == 0
+    }
+  }
 
 // A slot's weight, as `at` reads it. The claims on the table's methods are about these.
 pub spec fn Weights.weight(self, slot: Int) -> Int {
@@ -77,8 +84,20 @@ pub spec fn Weights.weight(self, slot: Int) -> Int {
   if cell == no_cell { 0 } else { @cell_weight(cell) }
 }
 
+// The value of an action is the sum of the weights in its slots. A shared slot counts each time.
+pub spec fn Weights.value_of(self, active: Tiles, pedal: Pedal) -> Int {
+  opaque
+
+  sum_of_eight(grid => @weight(tiles.slots_of(active, pedal, @slot_count())[grid]))
+}
+
+pub spec fn Weights.has_values(self, active: Tiles, values: Values) -> Bool {
+  every pedal: Pedal { values[Int(pedal)] == @value_of(active, pedal) }
+}
+
 pub spec fn Weights.has_weights_of(self, other: Weights) -> Bool {
-  every slot in 0..@slot_count() { @weight(slot) == other.weight(slot) }
+  @slot_count() == other.slot_count()
+    and every slot in 0..@slot_count() { @weight(slot) == other.weight(slot) }
 }
 
 spec fn Weights.cell_weight(self, cell: Cell) -> Int {
@@ -164,14 +183,16 @@ inline fn Weights.sum_over_seats(self, cell: Cell, amount: fn(Seat) -> Int) -> I
   total
 }
 
-// The value of an action is the sum of the weights in its slots. A shared slot counts each time.
 pub inline fn Weights.values(self, active: Tiles) -> Values {
+  claim @has_values(active, result)
+
   values = @values_from_cells(active, [0, 0])
   if values[0] < missing / 2 { values } else { @values_from_slots(active, 0) }
 }
 
 // Starts a ride at these tiles. Later updates don't reach the steps before it.
 pub inline fn Weights.start_ride(edit self, active: Tiles) -> Values {
+  claim @has_values(active, result) and @places.has_tiles(active)
   claim @has_weights_of(old self) and @places.keeps_cells_of(old @places)
 
   @end_ride()
@@ -196,7 +217,50 @@ inline fn Weights.add_tiles(edit self, active: Tiles) {
 
 // A step that has been planned, and is yet to be taken. Its values are wrong if it leads to a tile
 // that has no cells.
-pub type Plan { values: Values }
+pub type Plan { values: Values, pub readonly step: ProofOnly<Step> }
+
+// An action, and the tiles that were active when it was taken.
+pub data Step { active: Tiles, pedal: Pedal }
+
+// Whether this is the latest plan, it leads to these tiles, and no update has made it stale.
+pub spec fn Weights.is_planned(self, plan: Plan, to: Tiles) -> Bool {
+  @is_upcoming(plan.step)
+    and plan.values[taken] == @value_of(plan.step.active, plan.step.pedal)
+    and @has_values_unless_missing(to, plan.values)
+}
+
+spec fn Weights.is_upcoming(self, step: Step) -> Bool {
+  every grid, cell in @recent.upcoming() {
+    cell != no_cell and cell == @cell_at(step.active, step.pedal, grid)
+  }
+}
+
+spec fn Weights.has_values_unless_missing(self, active: Tiles, values: Values) -> Bool {
+  if @places.has_tiles(active) {
+    values[0] < missing / 2 and @has_values(active, values)
+  } else {
+    values[0] >= missing / 2
+  }
+}
+
+spec fn Weights.cell_at(self, active: Tiles, pedal: Pedal, grid: Seat) -> Cell {
+  @places.cell_of(tiles.pair_of(active[grid], pedal))
+}
+
+// Whether these words are the sum of an action's cells.
+spec fn Weights.adds_up_to(self, active: Tiles, pedal: Pedal, sum: Words) -> Bool {
+  every k in 0..words_per_cell {
+    sum[k] == sum_of_eight(grid => @words[@cell_at(active, pedal, grid) + k]) % (1 << 64)
+  }
+}
+
+// The sum of some cells' weights, from the sum of their words.
+spec fn worth(sum: Words, earnings: [Earnings; trail.max_steps]) -> Int {
+  opaque
+
+  unpaid = sum_of_eight(seat => Int((sum[1] >> (8 * seat)) & 0x7f) * earnings[seat])
+  Int.wrap(sum[0] +% u64.wrap(unpaid))
+}
 
 // Looks up a step's weights, and tells `on_pair` each of its pairs. The step has to be from the
 // tiles that the last one led to, or where the ride started. The caller can do other work before
@@ -208,10 +272,9 @@ pub inline fn Weights.plan_step(
   to: Tiles,
   on_pair: fn(Pair),
 ) -> Plan {
+  proved require @places.has_tiles(from)
   claim @places == old @places and @has_weights_of(old self)
-  claim every grid, cell in @recent.upcoming() {
-    cell == @places.cell_of(tiles.pair_of(from[grid], pedal))
-  }
+  claim result.step == Step { active: from, pedal } and @is_planned(result, to)
 
   var sum = [u64(0); words_per_cell]
   for grid in 0..tiles.grid_count {
@@ -223,23 +286,32 @@ pub inline fn Weights.plan_step(
   }
 
   proof same_steps_count_the_same(old @recent, @recent)
-  Plan { values: @values_from_cells(to, sum) }
+  proof {
+    sum_is_worth_its_cells(self, from, pedal, sum)
+    cells_give_the_value(self, from, pedal)
+  }
+
+  Plan { values: @values_from_cells(to, sum), step: proof_only(Step { active: from, pedal }) }
 }
 
 // Adds the planned step to the trail, in the oldest one's seat. No weight changes.
 pub inline fn Weights.take_step(edit self, plan: Plan, to: Tiles) -> Values {
-  proved require every cell in @recent.upcoming() { cell <= @places.last_cell }
+  proved require @is_planned(plan, to)
+  claim @has_values(to, result) and @places.has_tiles(to)
+  claim result[taken] == @value_of(plan.step.active, plan.step.pedal)
   claim @has_weights_of(old self) and @places.keeps_cells_of(old @places)
 
   @seat_upcoming_step()
+  proof same_weights_give_same_values(old self, self)
   if plan.values[0] < missing / 2 { return plan.values }
   @add_tiles(to)
+  proof same_weights_give_same_values(old self, self)
   @values_from_slots(to, plan.values[taken])
 }
 
 // Pays in the oldest step's earnings, and gives its seat to the upcoming step.
 inline fn Weights.seat_upcoming_step(edit self) {
-  proved require every cell in @recent.upcoming() { cell <= @places.last_cell }
+  proved require every cell in @recent.upcoming() { no_cell < cell <= @places.last_cell }
   claim @places == old @places and @has_weights_of(old self)
 
   oldest: Age = trail.max_steps - 1
@@ -275,16 +347,28 @@ inline fn Weights.seat_upcoming_step(edit self) {
   }
 }
 
+// Keep this in one piece. With its inner loop in a helper, training ran a fifth more instructions.
 fn Weights.values_from_slots(self, active: Tiles, step_value: Int) -> Values {
+  claim @has_values(active, result) and result[taken] == step_value
+
   var values = [0, 0, 0, step_value]
-  for pedal in Pedal.all {
+  for done, pedal in Pedal.all {
+    invariant values[taken] == step_value
+    invariant every other: Pedal {
+      values[Int(other)] == if Int(other) < done { @value_of(active, other) } else { 0 }
+    }
+
     for slot in tiles.slots_of(active, pedal, @slot_count()) { values[Int(pedal)] += @at(slot) }
+    proof unfold @value_of(active, pedal)
   }
 
   values
 }
 
 inline fn Weights.values_from_cells(self, active: Tiles, step: Words) -> Values {
+  claim @has_values_unless_missing(active, result)
+  claim result[taken] == worth(step, @recent.earnings)
+
   var coast = [u64(0); 2], backward = [u64(0); 2], forward = [u64(0); 2]
   for tile in active {
     add_cell_to(edit coast, @words, @places.cell_of(tiles.pair_of(tile, :coast)))
@@ -292,8 +376,22 @@ inline fn Weights.values_from_cells(self, active: Tiles, step: Words) -> Values 
     add_cell_to(edit forward, @words, @places.cell_of(tiles.pair_of(tile, :forward)))
   }
 
+  proof {
+    sum_is_worth_its_cells(self, active, :coast, coast)
+    sum_is_worth_its_cells(self, active, :backward, backward)
+    sum_is_worth_its_cells(self, active, :forward, forward)
+    cells_give_the_value(self, active, :coast)
+    cells_give_the_value(self, active, :backward)
+    cells_give_the_value(self, active, :forward)
+  }
+
   paid = [coast[0], backward[0], forward[0], step[0]]
   counts = [coast[1], backward[1], forward[1], step[1]]
+  @worth_of_each(paid, counts)
+}
+
+inline fn Weights.worth_of_each(self, paid: [u64; 4], counts: [u64; 4]) -> Values {
+  claim every k in 0..4 { result[k] == worth([paid[k], counts[k]], @recent.earnings) }
 
   // Sum k has lanes k and k + 4, with four seats in each. A count is at most 64, so it has seven
   // bits.

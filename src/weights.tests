@@ -30,9 +30,9 @@ fn tiles_from(picks: [u8; 8]) -> Tiles {
 type FewSlots = Int where 1 <= it <= 20
 
 // Small changes wait in the trail, and large ones don't.
-type Step = ride(Pedal, [u8; 8]) | update(i32) | nudge(trail.Change) | fall
+type Event = ride(Pedal, [u8; 8]) | update(i32) | nudge(trail.Change) | fall
 
-fn expect_plain_updates(slot_count: SlotCount, steps: [Step]) {
+fn expect_plain_updates(slot_count: SlotCount, steps: [Event]) {
   var weights = Weights.new(slot_count), active = tiles_from([0; 8])
   var expected = List.filled(slot_count, 0), history = List<Slots>()
   _ = weights.start_ride(active)
@@ -69,13 +69,13 @@ fn plain_values(values: [Int], active: Tiles) -> List<Int> {
   Pedal.all.map(pedal => tiles.slots_of(active, pedal, values.size).sum(slot => values[slot]))
 }
 
-test "updates agree with the slow calculation" (slot_count: FewSlots, steps: List<Step>) {
+test "updates agree with the slow calculation" (slot_count: FewSlots, steps: List<Event>) {
   expect_plain_updates(slot_count, steps)
 }
 
 test "small changes stop at the end of the range too, and come back from it" {
   change: trail.Change = each(-trail.max_change, trail.max_change)
-  var steps = List<Step>()
+  var steps = List<Event>()
   for at in 0..400 {
     steps.extend([:ride(:coast, [0; 8]), :nudge(if at < 300 { change } else { -change })])
   }
@@ -84,7 +84,7 @@ test "small changes stop at the end of the range too, and come back from it" {
 }
 
 test "several updates may follow one step" {
-  var steps: List<Step> = [:ride(:coast, [0; 8])]
+  var steps: List<Event> = [:ride(:coast, [0; 8])]
   steps.grow_by(20, :nudge(trail.max_change))
   expect_plain_updates(5, steps)
 }
