@@ -54,7 +54,12 @@ pub type Weights {
   words: List<u64>,
   recent: Trail = Trail.new(),
   headroom: Size = i32.max_value(),
+  // Every step of this ride, with the latest first, so that a step's index is its age.
+  pub readonly ride: ProofOnly<List<Step>> = proof_only([]),
 } where words.size == directory.max_words
+  // The steps that earn are the latest ones of this ride.
+  claim @recent.size == min(@ride.size, trail.max_steps)
+  claim every age in 0..@recent.size { @are_cells_of(@ride[age], @recent.at(age)) }
   // Each cell's counts agree with the trail.
   claim every cell: Cell { @words[cell + 1] == counts_of(@recent, cell) }
   claim every age in 0..trail.max_steps {
@@ -77,6 +82,16 @@ pub type Weights {
       @recent.age_in(seat) >= @recent.size and @recent.earnings[seat] == 0
     }
   }
+
+// This compares all that's stored. Only proofs have the ride.
+pub Weights is Equal {
+  fn equals(self, other: Weights) -> Bool {
+    @places == other.places
+      and @words == other.words
+      and @recent == other.recent
+      and @headroom == other.headroom
+  }
+}
 
 // A slot's weight, as `at` reads it. The claims on the table's methods are about these.
 pub spec fn Weights.weight(self, slot: Int) -> Int {
@@ -146,6 +161,7 @@ pub fn Weights.restart(edit self, slot_count: SlotCount) {
   @places.restart(slot_count)
   @recent = Trail.new()
   @headroom = i32.max_value()
+  @ride = proof_only([])
   proof new_trail_has_only_no_cell(@recent)
 }
 
@@ -192,6 +208,7 @@ pub inline fn Weights.values(self, active: Tiles) -> Values {
 
 // Starts a ride at these tiles. Later updates don't reach the steps before it.
 pub inline fn Weights.start_ride(edit self, active: Tiles) -> Values {
+  claim @ride.is_empty()
   claim @has_values(active, result) and @places.has_tiles(active)
   claim @has_weights_of(old self) and @places.keeps_cells_of(old @places)
 
@@ -201,15 +218,16 @@ pub inline fn Weights.start_ride(edit self, active: Tiles) -> Values {
 }
 
 inline fn Weights.end_ride(edit self) {
-  claim @places == old @places and @recent.size == 0 and @has_weights_of(old self)
+  claim @places == old @places and @ride.is_empty() and @has_weights_of(old self)
 
   @recent.clear()
+  @ride = proof_only([])
   proof same_steps_count_the_same(old @recent, @recent)
 }
 
 inline fn Weights.add_tiles(edit self, active: Tiles) {
   claim @places.has_tiles(active) and @places.keeps_cells_of(old @places)
-  claim @recent == old @recent and @has_weights_of(old self)
+  claim @recent == old @recent and @ride == old @ride and @has_weights_of(old self)
 
   proof spare_cells_are_blank(self)
   @places.add_tiles(active)
@@ -224,13 +242,13 @@ pub data Step { active: Tiles, pedal: Pedal }
 
 // Whether this is the latest plan, it leads to these tiles, and no update has made it stale.
 pub spec fn Weights.is_planned(self, plan: Plan, to: Tiles) -> Bool {
-  @is_upcoming(plan.step)
+  @are_cells_of(plan.step, @recent.upcoming())
     and plan.values[taken] == @value_of(plan.step.active, plan.step.pedal)
     and @has_values_unless_missing(to, plan.values)
 }
 
-spec fn Weights.is_upcoming(self, step: Step) -> Bool {
-  every grid, cell in @recent.upcoming() {
+spec fn Weights.are_cells_of(self, step: Step, cells: Cells) -> Bool {
+  every grid, cell in cells {
     cell != no_cell and cell == @cell_at(step.active, step.pedal, grid)
   }
 }
@@ -274,6 +292,7 @@ pub inline fn Weights.plan_step(
 ) -> Plan {
   proved require @places.has_tiles(from)
   claim @places == old @places and @has_weights_of(old self)
+  claim @ride == old @ride
   claim result.step == Step { active: from, pedal } and @is_planned(result, to)
 
   var sum = [u64(0); words_per_cell]
@@ -297,11 +316,12 @@ pub inline fn Weights.plan_step(
 // Adds the planned step to the trail, in the oldest one's seat. No weight changes.
 pub inline fn Weights.take_step(edit self, plan: Plan, to: Tiles) -> Values {
   proved require @is_planned(plan, to)
+  claim @ride == [plan.step] + old @ride
   claim @has_values(to, result) and @places.has_tiles(to)
   claim result[taken] == @value_of(plan.step.active, plan.step.pedal)
   claim @has_weights_of(old self) and @places.keeps_cells_of(old @places)
 
-  @seat_upcoming_step()
+  @seat_upcoming_step(plan.step)
   proof same_weights_give_same_values(old self, self)
   if plan.values[0] < missing / 2 { return plan.values }
   @add_tiles(to)
@@ -310,10 +330,12 @@ pub inline fn Weights.take_step(edit self, plan: Plan, to: Tiles) -> Values {
 }
 
 // Pays in the oldest step's earnings, and gives its seat to the upcoming step.
-inline fn Weights.seat_upcoming_step(edit self) {
-  proved require every cell in @recent.upcoming() { no_cell < cell <= @places.last_cell }
+inline fn Weights.seat_upcoming_step(edit self, step: ProofOnly<Step>) {
+  proved require @are_cells_of(step, @recent.upcoming())
+  claim @ride == [step] + old @ride
   claim @places == old @places and @has_weights_of(old self)
 
+  prove every cell in @recent.upcoming() { no_cell < cell <= @places.last_cell }
   oldest: Age = trail.max_steps - 1
   seat = @recent.seat(oldest)
   one_tile = one_tile_in[seat]
@@ -322,6 +344,7 @@ inline fn Weights.seat_upcoming_step(edit self) {
   add_to_each(edit @words, @recent.at(oldest), leaving)
   add_to_each(edit @words, @recent.upcoming(), one_tile)
   @recent.advance()
+  @ride = proof_only([step] + @ride)
 
   prove one_tile[0] == 0 by { cases seat }
   prove (old @recent).age_in(seat) == oldest and @recent.seat(0) == seat
@@ -455,32 +478,39 @@ inline fn add_to_each(edit words: [u64], cells: Cells, amount: Words) {
 // Adds `change` to the weight of each of the latest step's tiles, and less to those of older steps.
 // A slot gets a share for every tile that's in it.
 pub inline fn Weights.update(edit self, change: i32) {
-  claim @places == old @places and @is_update_of(old self, change)
-
   // Only the weights of recently active tiles change.
-  tested claim every slot in 0..@slot_count() {
-    if every age in 0..@recent.size { not @recent.at(age).has(@places.cell_for(slot)) } {
-      @weight(slot) == (old self).weight(slot)
-    }
+  claim every slot in 0..@slot_count() {
+    if every age in 0..8 { @tiles_in(slot, age) == 0 } { @weight(slot) == (old self).weight(slot) }
   }
 
   // Every weight ends up as the slow calculation says.
-  tested claim every slot in 0..@slot_count() {
-    @weight(slot) == within_range(
-      (old self).weight(slot) + owed(@recent, @recent.size, @places.cell_for(slot), change)
-    )
+  claim every slot in 0..@slot_count() {
+    @weight(slot) == within_range((old self).weight(slot) + @owed(slot, change))
   }
 
+  // However crowded a slot is, a penalty never raises its weight, and a reward never lowers it.
+  claim every slot in 0..@slot_count() {
+    gain = @weight(slot) - (old self).weight(slot)
+    gain == 0 or gain.sign() == Int(change).sign()
+  }
+
+  claim @places == old @places and @ride == old @ride
+
   if not @update_later(change) { @update_each_cell(change) }
+
+  prove every slot in 0..@slot_count() {
+    @weight(slot) == within_range((old self).weight(slot) + @owed(slot, change))
+  } by {
+    slot_is_owed_what_its_cell_is_due(old self, self, slot, change)
+  }
 }
 
 // Lets an update wait in the trail. If it might take a weight to the end of its range, or the trail
 // has no room for it, this changes nothing and returns false.
 inline fn Weights.update_later(edit self, change: i32) -> Bool {
-  claim @places == old @places
-    and @recent.has_steps_of(old @recent)
-    and @recent.size == old @recent.size
-  claim if result { @is_update_of(old self, change) } else { self == old self }
+  claim @places == old @places and @ride == old @ride
+  claim @recent.has_steps_of(old @recent) and @recent.size == old @recent.size
+  claim if result { @is_update_of(old self, change) } else { identical(self, old self) }
 
   size = Int(change).abs()
   if size > trail.max_change or max_gain * size > @headroom { return false }
@@ -502,7 +532,7 @@ inline fn Weights.update_later(edit self, change: i32) -> Bool {
 // Pays an update in at once, and stops each weight at the end of its range. This is for a table
 // that may be diverging. Any other comes here once in thousands of steps, to measure its headroom.
 fn Weights.update_each_cell(edit self, change: i32) {
-  claim @places == old @places and @recent == old @recent
+  claim @places == old @places and @recent == old @recent and @ride == old @ride
   claim @is_update_of(old self, change)
 
   proof spare_cells_are_blank(self)
@@ -550,15 +580,32 @@ spec fn due_to(recent: Trail, cell: Int, change: Int) -> Int {
   sum_of_eight(seat => recent.tiles_in(seat, cell) * recent.due(recent.age_in(seat), change))
 }
 
-// The slow, obvious calculation: what one cell is owed by the latest steps of the trail.
-spec fn owed(recent: Trail, steps: Int, cell: Cell, change: Int) -> Int {
-  sum_of_eight(age => if age < steps {
-    tiles_in(recent.at(age), cell) * trail.faded(change, age)
-  } else {
-    0
-  })
+// The slow, obvious calculation: a slot is owed a share for each tile that the ride's last eight
+// steps had in it.
+pub spec fn Weights.owed(self, slot: Int, change: Int) -> Int {
+  opaque
+
+  claim result == 0 or result.sign() == change.sign()
+  claim if every age in 0..8 { @tiles_in(slot, age) == 0 } { result == 0 }
+
+  prove every age in 0..8 {
+    share = @tiles_in(slot, age) * trail.faded(change, age)
+    (change > 0 or share <= 0) and (change < 0 or share >= 0)
+  } by {
+    cases age
+  }
+
+  sum_of_eight(age => @tiles_in(slot, age) * trail.faded(change, age))
 }
 
-spec fn tiles_in(cells: [Cell], cell: Cell) -> Int { cells.count(other => other == cell) }
+// How many tiles the ride's step of this age had in a slot. It's 0 if the ride isn't that long.
+pub spec fn Weights.tiles_in(self, slot: Int, age: Int) -> Int {
+  opaque
+
+  claim result >= 0
+
+  step = @ride.get(age) else return 0
+  tiles.slots_of(step.active, step.pedal, @slot_count()).count(other => other == slot)
+}
 
 spec fn within_range(total: Int) -> Int { min(max(total, i32.min_value()), i32.max_value()) }

@@ -264,3 +264,63 @@ proof fn same_weights_give_same_values(before: Weights, after: Weights) {
     }
   }
 }
+
+proof fn slot_is_owed_what_its_cell_is_due(
+  before: Weights,
+  after: Weights,
+  slot: Int,
+  change: Int,
+) {
+  require after.ride == before.ride, after.slot_count() == before.slot_count()
+  require 0 <= slot < before.slot_count()
+
+  spec cell = before.places.cell_for(slot)
+  claim after.owed(slot, change)
+    == if cell == no_cell { 0 } else { due_to(before.recent, cell, change) }
+
+  recent = before.recent
+  prove every age in 0..trail.max_steps { after.tiles_in(slot, age) == before.tiles_in(slot, age) }
+  prove every age in 0..trail.max_steps {
+    after.tiles_in(slot, age) * trail.faded(change, age)
+      == if cell == no_cell {
+        0
+      } else {
+        recent.tiles_in(recent.seat(age), cell) * recent.due(age, change)
+      }
+  } by {
+    slot_has_its_cells_tiles(before, slot, age)
+  }
+
+  due_by_age(recent, cell, change)
+  unfold after.owed(slot, change)
+}
+
+proof fn slot_has_its_cells_tiles(learned: Weights, slot: Int, age: Age) {
+  require 0 <= slot < learned.slot_count()
+
+  spec cell = learned.places.cell_for(slot)
+  spec recent = learned.recent
+  claim learned.tiles_in(slot, age)
+    == if cell == no_cell or age >= recent.size {
+      0
+    } else {
+      recent.tiles_in(recent.seat(age), cell)
+    }
+
+  unfold learned.tiles_in(slot, age)
+  if age < recent.size {
+    step = learned.ride[age]
+    slots = tiles.slots_of(step.active, step.pedal, learned.slot_count())
+    prove every grid in 0..tiles.grid_count {
+      recent.at(age)[grid] != no_cell
+        and recent.at(age)[grid] == learned.places.cell_for(slots[grid])
+    }
+
+    prove every grid in 0..tiles.grid_count {
+      (slots[grid] == slot) == (recent.at(age)[grid] == cell)
+    }
+
+    prove slots.count(other => other == slot) == recent.at(age).count(other => other == cell)
+    prove recent.age_in(recent.seat(age)) == age
+  }
+}
