@@ -26,7 +26,17 @@ pub type Outlook {
 
 pub fn Outlook.new() -> Outlook { Outlook {} }
 
+// Whether each action leads where a single step from this state does.
+pub spec fn Outlook.is_from(self, state: Unicycle, lurch: Lurch) -> Bool {
+  every pedal: Pedal {
+    next = state.after(pedal.acceleration, lurch)
+    identical(@state_after(pedal), next) and @place_after(pedal) == tiles.place_of(next)
+  }
+}
+
 pub inline fn Outlook.look_from(edit self, state: Unicycle, lurch: Lurch) {
+  claim @is_from(state, lurch)
+
   for lane in 0..lane_count {
     next = state.after(accelerations[lane], lurch)
     @lean[lane] = next.lean

@@ -2,6 +2,7 @@
 // penalty for a fall, so an action's value is a forecast of how soon the next fall will come.
 import random { Rng }
 import ./crowding { Census, Crowding }
+import ./journey { Journey }
 import ./luck { Odds }
 import ./outlook { Outlook }
 import ./policy { Choice }
@@ -28,12 +29,17 @@ pub data Settings { slot_count: SlotCount, steps: Size, seed: u64 }
 // A moment in a practice ride: the tiles that are active, and where each action would lead.
 type Stance { active: Tiles = [0; tiles.grid_count], outlook: Outlook = Outlook.new() }
 
+spec fn Stance.is_at_end_of(self, journey: Journey) -> Bool {
+  @active == tiles.active_tiles(journey.state) and @outlook.is_from(journey.state, journey.lurch)
+}
+
 // A practice ride, and what the rider has decided to do next. It's over when no steps are left.
 type Practice {
   // A step reads one of these and writes the other, which is quicker than replacing a single one.
   stances: [Stance; 2] = [Stance {}; 2],
   pedal: Pedal = :coast,
   steps_left: Size = 0,
+  journey: ProofOnly<Journey> = proof_only(Journey.start(Unicycle {}, :coast, Lurch {})),
 }
 
 // Which stance is the current one, when this many steps of training are left.
@@ -47,6 +53,15 @@ pub type Trainer {
   practice: Practice,
   census: Census,
 }
+  claim @steps_done <= @settings.steps
+  // During a ride, the table has all of that ride's steps and no others, and the rider is where
+  // they led.
+  claim if @practice.steps_left > 0 {
+    @learned.ride == @practice.journey.steps
+      and @learned.ride.size == ride.max_steps - @practice.steps_left
+      and @stance().is_at_end_of(@practice.journey)
+      and @practice.pedal == @practice.journey.pedal
+  }
   claim if @practice.steps_left > 0 { @learned.places.has_tiles(@stance().active) }
 
 spec fn Trainer.stance(self) -> Stance { @practice.stances[current(@settings.steps - @steps_done)] }
@@ -78,6 +93,11 @@ pub fn Trainer.crowding(self) -> Crowding { @census.crowding(@learned.places) }
 // Takes up to max_steps more steps. How the training is divided up doesn't affect the result.
 pub simd fn Trainer.train(edit self, max_steps: Size) uses nothing {
   claim never allocates
+  claim @steps_done == min(old @steps_done + max_steps, @settings.steps)
+
+  // Each step has one update, which meets the conditions on `learn`.
+  claim learn.calls.size == @steps_done - old @steps_done
+  claim never uses Weights.update except [learn]
 
   end = @steps_done + min(max_steps, @settings.steps - @steps_done)
   while @steps_done < end {
@@ -94,8 +114,10 @@ inline fn Trainer.start_practice(edit self) {
   whim = draw_whim(edit @rng)
   edit stance = @practice.stances[current(@settings.steps - @steps_done)]
   stance.active = tiles.active_tiles(state)
-  stance.outlook.look_from(state, Lurch.draw(edit @rng))
+  lurch = Lurch.draw(edit @rng)
+  stance.outlook.look_from(state, lurch)
   @practice.pedal = decide(@learned.start_ride(stance.active), whim).pedal
+  @practice.journey = proof_only(Journey.start(state, @practice.pedal, lurch))
 
   // A good rider is stopped after a minute, with no penalty, so that it practices starting too.
   @practice.steps_left = ride.max_steps
@@ -103,7 +125,8 @@ inline fn Trainer.start_practice(edit self) {
 
 // Takes this many steps of the practice ride, unless the rider falls first.
 inline fn Trainer.ride_on(edit self, steps: Size) {
-  proved require 0 < steps <= @practice.steps_left
+  proved require 0 < steps <= min(@practice.steps_left, @settings.steps - @steps_done)
+  claim learn.calls.size == @steps_done - old @steps_done
   claim @settings == old @settings and old @steps_done < @steps_done <= old @steps_done + steps
 
   // The loop works on local copies, which can stay in registers.
@@ -111,9 +134,14 @@ inline fn Trainer.ride_on(edit self, steps: Size) {
   var rng = @rng, pedal = @practice.pedal, left = all_steps - @steps_done
   (left_at_pause, left_at_finish) = (left - steps, left - @practice.steps_left)
   edit stances = @practice.stances
+  spec var journey = @practice.journey
 
   // Other orders of these lines took up to a tenth longer.
   while left > left_at_pause {
+    invariant learn.calls.size == all_steps - left - @steps_done
+    invariant @learned.ride == journey.steps and pedal == journey.pedal
+    invariant @learned.ride.size == ride.max_steps - (left - left_at_finish)
+    invariant stances[current(left)].is_at_end_of(journey)
     invariant @learned.places.has_tiles(stances[current(left)].active)
 
     (from, to) = (current(left), current(left - 1))
@@ -135,13 +163,15 @@ inline fn Trainer.ride_on(edit self, steps: Size) {
     values = @learned.take_step(plan, stances[to].active)
     next = decide(values, whim)
     error = next.value * discount_percent / 100 - values[weights.taken]
-    @learned.update(correction(error, left, all_steps))
+    spec journey = journey.after_step(next.pedal, lurch)
+    learn(edit @learned, proof_only(journey), error, left, all_steps)
     pedal = next.pedal
     left -= 1
   }
 
   @rng = rng
   @practice.pedal = pedal
+  @practice.journey = proof_only(journey)
   @practice.steps_left = left - left_at_finish
   @steps_done = all_steps - left
   if left > left_at_pause { @take_falling_step() }
@@ -149,16 +179,46 @@ inline fn Trainer.ride_on(edit self, steps: Size) {
 
 // A fall leads to no tiles, so the step is planned as if it stayed where it was.
 inline fn Trainer.take_falling_step(edit self) {
-  proved require @practice.steps_left > 0
+  proved require @practice.steps_left > 0 and @steps_done < @settings.steps
+  proved require @stance().outlook.state_after(@practice.pedal).fall() is not none
+  claim learn.calls.size == 1 and @practice.steps_left == 0
   claim @settings == old @settings and @steps_done == old @steps_done + 1
 
   left = @settings.steps - @steps_done
   active = @practice.stances[current(left)].active
   plan = @learned.plan_step(active, @practice.pedal, active, pair => @census.record(pair))
   error = fall_value - @learned.take_step(plan, active)[weights.taken]
-  @learned.update(correction(error, left, @settings.steps))
+  spec journey = @practice.journey.after_step(:coast, Lurch {})
+  learn(edit @learned, proof_only(journey), error, left, @settings.steps)
   @practice.steps_left = 0
   @steps_done += 1
+}
+
+// Updates the table for the step that was just taken.
+inline fn learn(
+  edit learned: Weights,
+  journey: ProofOnly<Journey>,
+  error: Int,
+  steps_left: Int,
+  steps: Size,
+) {
+  // The update goes to the steps of this ride, and the latest is the one that was just taken.
+  proved require learned.ride == journey.steps and not journey.steps.is_empty()
+
+  // The error is Sarsa's, on the weights as they are now.
+  proved require error
+    == target(learned, journey) - learned.value_of(journey.steps[0].active, journey.steps[0].pedal)
+
+  claim Weights.update.calls.size == 1
+
+  learned.update(correction(error, steps_left, steps))
+}
+
+// What the latest step turned out to be worth: the penalty, or the value of the rider's next
+// action.
+spec fn target(learned: Weights, journey: Journey) -> Int {
+  if journey.state.fall() is not none { return fall_value }
+  learned.value_of(tiles.active_tiles(journey.state), journey.pedal) * discount_percent / 100
 }
 
 // The change that corrects part of the error in the value of the action that was just taken.
