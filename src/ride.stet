@@ -30,6 +30,12 @@ fn Attempt.start(seed: u64, number: Size) -> Attempt {
 fn Attempt.is_over(self) -> Bool { @state.fall() is not none or @steps == max_steps }
 
 inline fn Attempt.step(edit self, learned: Weights) -> Frame {
+  // No other action has a higher value in this state.
+  spec active = tiles.active_tiles(old @state)
+  claim every other: Pedal {
+    learned.value_of(active, other) <= learned.value_of(active, result.pedal)
+  }
+
   pedal = policy.best(learned.values(tiles.active_tiles(@state))).pedal
   lurch = Lurch.draw(edit @rng)
   @state.step(pedal, lurch)

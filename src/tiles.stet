@@ -83,13 +83,15 @@ inline fn notch(measurement: F64, limit: F64) -> Notch {
 
 pub inline fn tiles_at(place: Place) -> Tiles uses nothing {
   var tiles = [Tile(0); grid_count]
-  for grid in 0..grid_count {
-    coordinates = (place + grid_offsets[grid]) & coordinate_bits
-    number = ((coordinates >> 3) | (coordinates >> 15)) & (grid_count * tiles_per_grid - 1)
-    tiles[grid] = number + (number << 1)  // That's times pedal_count, with no slow multiplication.
-  }
-
+  for grid in 0..grid_count { tiles[grid] = tile_at(place + grid_offsets[grid]) }
   tiles
+}
+
+// The tile for a place that has had a grid's offset added.
+inline fn tile_at(offset_place: u32) -> Tile {
+  coordinates = offset_place & coordinate_bits
+  number = ((coordinates >> 3) | (coordinates >> 15)) & (grid_count * tiles_per_grid - 1)
+  number + (number << 1)  // That's times pedal_count, with no slow multiplication.
 }
 
 pub inline fn active_tiles(state: Unicycle) -> Tiles uses nothing { tiles_at(place_of(state)) }
@@ -121,4 +123,64 @@ inline fn hash(pair: u32) -> u32 {
   bits = (bits ^ (bits >> 16)) *% 0x85eb_ca6b
   bits = (bits ^ (bits >> 13)) *% 0xc2b2_ae35
   bits ^ (bits >> 16)
+}
+
+// Packing the notches together changes no tile.
+pub proof fn active_tiles_are_the_plain_ones(state: Unicycle) {
+  spec lean = notch(state.lean, unicycle.max_lean)
+  spec lean_rate = notch(state.lean_rate, covered_lean_rate)
+  spec speed = notch(state.speed, covered_speed)
+  spec position = notch(state.position, unicycle.max_position)
+
+  claim every grid, tile in active_tiles(state) {
+    tile == plain_tile_of(grid, lean, lean_rate, speed, position)
+  }
+
+  prove every grid in 0..grid_count {
+    tile_at(place_of(state) + grid_offsets[grid])
+      == plain_tile_of(grid, lean, lean_rate, speed, position)
+  } by {
+    packing_keeps_tile(u32(grid), lean, lean_rate, speed, position)
+  }
+}
+
+// A grid's tile for these notches, worked out one measurement at a time.
+spec fn plain_tile_of(grid: Int, lean: Int, lean_rate: Int, speed: Int, position: Int) -> Int {
+  var number = grid
+  for (place, stride) in [(lean, 1), (lean_rate, 3), (speed, 5), (position, 7)] {
+    number = number * tiles_per_side + (place + stride * grid % grid_count) / grid_count
+  }
+
+  number * pedal_count
+}
+
+// An offset notch still fits in its six bits, so nothing carries into the next.
+proof fn packing_keeps_tile(
+  grid: u32,
+  lean: Notch,
+  lean_rate: Notch,
+  speed: Notch,
+  position: Notch,
+) {
+  require grid < grid_count
+  require lean < notch_count, lean_rate < notch_count, speed < notch_count, position < notch_count
+
+  claim tile_at(pack(lean, lean_rate, speed, position) + grid_offsets[grid])
+    == plain_tile_of(grid, lean, lean_rate, speed, position)
+
+  (a, b, c, d) =
+    (lean + grid, lean_rate + 3 * grid % 8, speed + 5 * grid % 8, position + 7 * grid % 8)
+  prove pack(lean, lean_rate, speed, position) + grid_offsets[grid]
+      == (grid << grid_shift) | pack(a, b, c, d) by {
+    cases grid
+  }
+
+  shifts_interleave(grid, a, b, c, d)
+}
+
+proof fn shifts_interleave(grid: u32, a: Notch, b: Notch, c: Notch, d: Notch) {
+  require grid < grid_count
+
+  claim tile_at((grid << grid_shift) | pack(a, b, c, d))
+    == pedal_count * (4096 * grid + 512 * (a / 8) + 64 * (b / 8) + 8 * (c / 8) + d / 8) by bits
 }

@@ -163,7 +163,12 @@ inline fn Trainer.ride_on(edit self, steps: Size) {
     values = @learned.take_step(plan, stances[to].active)
     next = decide(values, whim)
     error = next.value * discount_percent / 100 - values[weights.taken]
+
+    // The journey takes the same step, and comes to the same tiles.
     spec journey = journey.after_step(next.pedal, lurch)
+    prove journey.steps[0] == plan.step
+      and identical(journey.state, state)
+      and stances[to].active == tiles.active_tiles(journey.state)
     learn(edit @learned, proof_only(journey), error, left, all_steps)
     pedal = next.pedal
     left -= 1
