@@ -46,6 +46,17 @@ test "turning the dial retrains the rider, unless that size has been trained" {
   expect not dial.is_training()
 }
 
+test "leaving a size before it has finished discards its training" {
+  var dial = Dial.new(settings)
+  dial.train(299)
+  dial.shrink()
+  dial.grow()
+  dial.train(299)
+  expect dial.is_training()
+  dial.train(1)
+  expect dial.notch().outcome == experiment.run(settings)
+}
+
 test "the replay waits for training, can be paused, and loops" {
   var dial = Dial.new(settings)
   dial.play()

@@ -15,9 +15,22 @@ test "pairs share a cell exactly when they share a slot" (
 
 test "there's room for every pair, in a table of any size" {
   var places = Directory.new(each(1, 4097, tiles.max_slots)), cells = Map<u32, Cell>()
-  for tile in 0..tiles.pair_count by 3 { places.add_tiles([tiles.Tile(tile); 8]) }
+  add_every_tile(edit places)
   for pair in 0..tiles.pair_count { expect_own_cell(places, Pair(pair), edit cells) }
   expect Set.of(cells.values()).size == cells.size
+}
+
+test "a restarted directory has room for every pair again, and forgets the old slots" {
+  var places = Directory.new(tiles.max_slots), cells = Map<u32, Cell>()
+  add_every_tile(edit places)
+  places.restart(tiles.max_slots - 1)
+  add_every_tile(edit places)
+  for pair in 0..tiles.pair_count { expect_own_cell(places, Pair(pair), edit cells) }
+  expect number_of(places.last_cell) == cells.size
+}
+
+fn add_every_tile(edit places: Directory) {
+  for tile in 0..tiles.pair_count by 3 { places.add_tiles([tiles.Tile(tile); 8]) }
 }
 
 fn expect_own_cell(places: Directory, pair: Pair, edit cells: Map<u32, Cell>) {

@@ -1,3 +1,4 @@
+import ./training { Settings, Trainer }
 import ./weights { Weights }
 
 fn untrained_ride(seed: u64) -> Ride { Ride.record(Weights.new(1), seed, 0) }
@@ -19,6 +20,22 @@ test "a rider that topples starts upright and ends on the floor" {
   last = stage_text(shown, tick_count(shown) - 1)
   expect top_row(first) == 1 and not first.contains("Splat!")
   expect top_row(last) is some(row) and row >= 7 and last.contains("Splat!")
+}
+
+test "a trained rider may last the minute or leave the stage, and each has its own ending" {
+  set_time_limit(120s)
+  var trainer = Trainer.new(Settings { slot_count: 16_384, steps: 300_000, seed: 1 })
+  trainer.train(300_000)
+  rides = List.filled_by(100, number => Ride.record(trainer.learned, 1, number))
+
+  finished = rides.first_where(shown => shown.fall() is none) else panic("a ride is finished")
+  bow = stage_text(finished, tick_count(finished) - 1)
+  expect finished.seconds() == 60.0 and bow.contains("Ta-da!") and top_row(bow) == 1
+
+  // By the end, only the stage is left.
+  strayed = rides.first_where(shown => shown.fall() == :off_stage) else panic("a rider strays")
+  expect stage_text(strayed, strayed.frames.size).contains("Aaaah!")
+  expect top_row(stage_text(strayed, tick_count(strayed) - 1)) == 11
 }
 
 test "the clock stops at the fall" {

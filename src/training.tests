@@ -30,6 +30,19 @@ test "the same settings give the same rider, however the training is divided up"
   expect sliced.is_done() and sliced.learned == trained(settings).learned
 }
 
+// A ride's last step draws no lurch for the next one, and short runs never get that far.
+test "that holds when training pauses just before, at or after the end of a full minute" {
+  set_time_limit(120s)
+  settings = Settings { slot_count: 16_384, steps: 300_000, seed: 1 }
+  var stepped = Trainer.new(settings), full_rides = 0
+  while not stepped.is_done() {
+    if stepped.practice.steps_left == 1 { full_rides += 1 }
+    stepped.train(1)
+  }
+
+  expect full_rides > 0 and stepped.learned == trained(settings).learned
+}
+
 test "a restarted trainer keeps nothing of the last rider" (
   first: FewSlots,
   second: FewSlots,
@@ -46,6 +59,19 @@ test "a restarted trainer keeps nothing of the last rider" (
   for slot in 0..second {
     expect reused.learned.at(u32(slot)) == fresh.learned.at(u32(slot))
   }
+}
+
+// Eight weights at one end of their range are compared with eight at the other.
+const largest_error = 16 * (1 << 31)
+
+// A 40th of the error at first, and steadily less.
+test correction {
+  4000, 10, 10              => 100
+  -4000, 5, 10              => -50
+  -39, 10, 10               => 0
+  largest_error, 1, 1       => 858_993_459
+  -largest_error, 1, 1      => -858_993_459
+  largest_error, 1, 1 << 56 => 0
 }
 
 test "only the pairs that were tried in training count as crowding" {
