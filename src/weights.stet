@@ -9,7 +9,7 @@
 // as it drops off. Until then, a cell counts how many of each step's tiles are in it:
 //
 //     weight = what's been paid in + the sum of (count * earnings) over the trail's seats
-part proofs/weights
+part weight_terms, proofs/counts, proofs/values, proofs/updates
 
 import ./directory { Cell, Cells, Directory, no_cell, words_per_cell }
 import ./tiles { Pair, SlotCount, Tiles }
@@ -48,6 +48,9 @@ const max_gain = 29
 // there.
 pub type Values = [Int; 4]
 pub const taken = 3
+
+// An action, and the tiles that were active when it was taken.
+pub data Step { active: Tiles, pedal: Pedal }
 
 pub type Weights {
   pub readonly places: Directory,
@@ -91,52 +94,6 @@ pub Weights is Equal {
       and @recent == other.recent
       and @headroom == other.headroom
   }
-}
-
-// A slot's weight, as `at` reads it. The claims on the table's methods are about these.
-pub spec fn Weights.weight(self, slot: Int) -> Int {
-  cell = @places.cell_for(slot)
-  if cell == no_cell { 0 } else { @cell_weight(cell) }
-}
-
-// The value of an action is the sum of the weights in its slots. A shared slot counts each time.
-pub spec fn Weights.value_of(self, active: Tiles, pedal: Pedal) -> Int {
-  opaque
-
-  sum_of_eight(grid => @weight(tiles.slots_of(active, pedal, @slot_count())[grid]))
-}
-
-pub spec fn Weights.has_values(self, active: Tiles, values: Values) -> Bool {
-  every pedal: Pedal { values[Int(pedal)] == @value_of(active, pedal) }
-}
-
-pub spec fn Weights.has_weights_of(self, other: Weights) -> Bool {
-  @slot_count() == other.slot_count()
-    and every slot in 0..@slot_count() { @weight(slot) == other.weight(slot) }
-}
-
-spec fn Weights.cell_weight(self, cell: Cell) -> Int {
-  Int.wrap(@words[cell]) + unpaid_to(@recent, cell)
-}
-
-// The earnings that are still waiting in the trail.
-spec fn unpaid_to(recent: Trail, cell: Int) -> Int {
-  opaque
-
-  claim result.abs() <= 1 << 27
-
-  sum_of_eight(seat => recent.tiles_in(seat, cell) * recent.earnings[seat])
-}
-
-// A cell's second word.
-spec fn counts_of(recent: Trail, cell: Int) -> Int {
-  opaque
-  sum_of_eight(seat => recent.tiles_in(seat, cell) << (8 * seat))
-}
-
-// Adds up an amount for each seat, age or grid. It's written out so that proofs need no induction.
-spec fn sum_of_eight(amount: fn(Seat) -> Int) -> Int {
-  amount(0) + amount(1) + amount(2) + amount(3) + amount(4) + amount(5) + amount(6) + amount(7)
 }
 
 pub fn Weights.new(slot_count: SlotCount) -> Weights {
@@ -236,49 +193,6 @@ inline fn Weights.add_tiles(edit self, active: Tiles) {
 // A step that has been planned, and is yet to be taken. Its values are wrong if it leads to a tile
 // that has no cells.
 pub type Plan { values: Values, pub readonly step: ProofOnly<Step> }
-
-// An action, and the tiles that were active when it was taken.
-pub data Step { active: Tiles, pedal: Pedal }
-
-// Whether this is the latest plan, it leads to these tiles, and no update has made it stale.
-pub spec fn Weights.is_planned(self, plan: Plan, to: Tiles) -> Bool {
-  @are_cells_of(plan.step, @recent.upcoming())
-    and plan.values[taken] == @value_of(plan.step.active, plan.step.pedal)
-    and @has_values_unless_missing(to, plan.values)
-}
-
-spec fn Weights.are_cells_of(self, step: Step, cells: Cells) -> Bool {
-  every grid, cell in cells {
-    cell != no_cell and cell == @cell_at(step.active, step.pedal, grid)
-  }
-}
-
-spec fn Weights.has_values_unless_missing(self, active: Tiles, values: Values) -> Bool {
-  if @places.has_tiles(active) {
-    values[0] < missing / 2 and @has_values(active, values)
-  } else {
-    values[0] >= missing / 2
-  }
-}
-
-spec fn Weights.cell_at(self, active: Tiles, pedal: Pedal, grid: Seat) -> Cell {
-  @places.cell_of(tiles.pair_of(active[grid], pedal))
-}
-
-// Whether these words are the sum of an action's cells.
-spec fn Weights.adds_up_to(self, active: Tiles, pedal: Pedal, sum: Words) -> Bool {
-  every k in 0..words_per_cell {
-    sum[k] == sum_of_eight(grid => @words[@cell_at(active, pedal, grid) + k]) % (1 << 64)
-  }
-}
-
-// The sum of some cells' weights, from the sum of their words.
-spec fn worth(sum: Words, earnings: [Earnings; trail.max_steps]) -> Int {
-  opaque
-
-  unpaid = sum_of_eight(seat => Int((sum[1] >> (8 * seat)) & 0x7f) * earnings[seat])
-  Int.wrap(sum[0] +% u64.wrap(unpaid))
-}
 
 // Looks up a step's weights, and tells `on_pair` each of its pairs. The step has to be from the
 // tiles that the last one led to, or where the ride started. The caller can do other work before
@@ -444,11 +358,6 @@ inline fn add_cell_to(edit sum: Words, words: [u64], cell: Cell) {
   for k in 0..words_per_cell { sum[k] = sum[k] +% words[Int(cell) + k] }
 }
 
-// A word after an amount has been added to it this many times.
-spec fn plus_times(word: Int, times: Int, amount: Int) -> Int {
-  (word + times * amount) % (1 << 64)
-}
-
 inline fn add_to_each(edit words: [u64], cells: Cells, amount: Words) {
   require words.size == directory.max_words
   claim every cell: Cell {
@@ -542,7 +451,7 @@ fn Weights.update_each_cell(edit self, change: i32) {
     unfold due_to(@recent, cell, change)
   }
 
-  @headroom = 0
+  @headroom = 0  // Nothing more is known until every weight has been seen.
   var largest = 0
   for number in 1..directory.number_of(@places.last_cell) + 1 {
     invariant every cell: Cell {
@@ -564,48 +473,3 @@ fn Weights.update_each_cell(edit self, change: i32) {
 
   @headroom = max(i32.max_value() - largest, 0)
 }
-
-spec fn Weights.is_update_of(self, before: Weights, change: Int) -> Bool {
-  every cell: Cell {
-    if cell != no_cell {
-      @cell_weight(cell)
-        == within_range(before.cell_weight(cell) + due_to(before.recent, cell, change))
-    }
-  }
-}
-
-// A cell's shares of an update, added up by seat.
-spec fn due_to(recent: Trail, cell: Int, change: Int) -> Int {
-  opaque
-  sum_of_eight(seat => recent.tiles_in(seat, cell) * recent.due(recent.age_in(seat), change))
-}
-
-// The slow, obvious calculation: a slot is owed a share for each tile that the ride's last eight
-// steps had in it.
-pub spec fn Weights.owed(self, slot: Int, change: Int) -> Int {
-  opaque
-
-  claim result == 0 or result.sign() == change.sign()
-  claim if every age in 0..8 { @tiles_in(slot, age) == 0 } { result == 0 }
-
-  prove every age in 0..8 {
-    share = @tiles_in(slot, age) * trail.faded(change, age)
-    (change > 0 or share <= 0) and (change < 0 or share >= 0)
-  } by {
-    cases age
-  }
-
-  sum_of_eight(age => @tiles_in(slot, age) * trail.faded(change, age))
-}
-
-// How many tiles the ride's step of this age had in a slot. It's 0 if the ride isn't that long.
-pub spec fn Weights.tiles_in(self, slot: Int, age: Int) -> Int {
-  opaque
-
-  claim result >= 0
-
-  step = @ride.get(age) else return 0
-  tiles.slots_of(step.active, step.pedal, @slot_count()).count(other => other == slot)
-}
-
-spec fn within_range(total: Int) -> Int { min(max(total, i32.min_value()), i32.max_value()) }
