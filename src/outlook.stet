@@ -28,6 +28,8 @@ pub fn Outlook.new() -> Outlook { Outlook {} }
 
 // Whether each action leads where a single step from this state does.
 pub spec fn Outlook.is_from(self, state: Unicycle, lurch: Lurch) -> Bool {
+  opaque
+
   every pedal: Pedal {
     next = state.after(pedal.acceleration, lurch)
     identical(@state_after(pedal), next) and @place_after(pedal) == tiles.place_of(next)

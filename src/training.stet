@@ -53,7 +53,7 @@ pub type Trainer {
   practice: Practice,
   census: Census,
 }
-  claim @steps_done <= @settings.steps
+  claim @steps_done <= @settings.steps and @learned.slot_count() == @settings.slot_count
   // During a ride, the table has all of that ride's steps and no others, and the rider is where
   // they led.
   claim if @practice.steps_left > 0 {
@@ -142,10 +142,16 @@ inline fn Trainer.ride_on(edit self, steps: Size) {
     invariant @learned.ride == journey.steps and pedal == journey.pedal
     invariant @learned.ride.size == ride.max_steps - (left - left_at_finish)
     invariant stances[current(left)].is_at_end_of(journey)
+    invariant @learned.slot_count() == @settings.slot_count
     invariant @learned.places.has_tiles(stances[current(left)].active)
 
     (from, to) = (current(left), current(left - 1))
     state = stances[from].outlook.state_after(pedal)
+    prove identical(state, journey.state.after(pedal.acceleration, journey.lurch))
+        and stances[from].outlook.place_after(pedal) == tiles.place_of(state) by {
+      unfold stances[from].outlook.is_from(journey.state, journey.lurch)
+    }
+
     if state.fall() is not none { break }
 
     stances[to].active = tiles.tiles_at(stances[from].outlook.place_after(pedal))
@@ -215,6 +221,7 @@ inline fn learn(
     == target(learned, journey) - learned.value_of(journey.steps[0].active, journey.steps[0].pedal)
 
   claim Weights.update.calls.size == 1
+  claim learned.places == old learned.places and learned.ride == old learned.ride
 
   learned.update(correction(error, steps_left, steps))
 }

@@ -55,6 +55,8 @@ spec fn within_range(total: Int) -> Int { min(max(total, i32.min_value()), i32.m
 
 // Whether this is the latest plan, it leads to these tiles, and no update has made it stale.
 pub spec fn Weights.is_planned(self, plan: Plan, to: Tiles) -> Bool {
+  opaque
+
   @are_cells_of(plan.step, @recent.upcoming())
     and plan.values[taken] == @value_of(plan.step.active, plan.step.pedal)
     and @has_values_unless_missing(to, plan.values)
