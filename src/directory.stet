@@ -123,6 +123,7 @@ pub fn Directory.find(self, slot: u32) -> Cell {
 
   var cell = @chains[slot % chain_count]
   while cell != no_cell {
+    // If the slot has a cell, it's in the rest of the chain.
     invariant @is_in_use(cell) and search(@links, cell, slot / chain_count) == @cell_for(slot)
     decreases cell
 
@@ -162,10 +163,7 @@ fn Directory.add_slot(edit self, slot: u32) -> Cell {
 pub fn Directory.add_tiles(edit self, active: Tiles) {
   claim @has_tiles(active) and @keeps_cells_of(old self)
 
-  for grid, tile in active {
-    invariant @keeps_cells_of(old self)
-    invariant every done in 0..grid { @cell_by_pair[active[done]] != no_cell }
-
+  for tile in active {
     if @cell_by_pair[tile] == no_cell { @add_tile(tile) }
   }
 }
@@ -175,7 +173,6 @@ fn Directory.add_tile(edit self, tile: Tile) {
 
   var cells = [no_cell; tiles.pedal_count]
   for k in 0..tiles.pedal_count {
-    invariant @keeps_cells_of(old self)
     invariant every done in 0..k {
       cells[done] != no_cell
         and cells[done] == @cell_for(tiles.slot_of(Int(tile) + done, @slot_count))

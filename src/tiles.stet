@@ -167,20 +167,4 @@ proof fn packing_keeps_tile(
 
   claim tile_at(pack(lean, lean_rate, speed, position) + grid_offsets[grid])
     == plain_tile_of(grid, lean, lean_rate, speed, position)
-
-  (a, b, c, d) =
-    (lean + grid, lean_rate + 3 * grid % 8, speed + 5 * grid % 8, position + 7 * grid % 8)
-  prove pack(lean, lean_rate, speed, position) + grid_offsets[grid]
-      == (grid << grid_shift) | pack(a, b, c, d) by {
-    cases grid
-  }
-
-  shifts_interleave(grid, a, b, c, d)
-}
-
-proof fn shifts_interleave(grid: u32, a: Notch, b: Notch, c: Notch, d: Notch) {
-  require grid < grid_count
-
-  claim tile_at((grid << grid_shift) | pack(a, b, c, d))
-    == pedal_count * (4096 * grid + 512 * (a / 8) + 64 * (b / 8) + 8 * (c / 8) + d / 8) by bits
 }

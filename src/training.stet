@@ -138,19 +138,14 @@ inline fn Trainer.ride_on(edit self, steps: Size) {
 
   // Other orders of these lines took up to a tenth longer.
   while left > left_at_pause {
-    invariant learn.calls.size == all_steps - left - @steps_done
     invariant @learned.ride == journey.steps and pedal == journey.pedal
-    invariant @learned.ride.size == ride.max_steps - (left - left_at_finish)
     invariant stances[current(left)].is_at_end_of(journey)
-    invariant @learned.slot_count() == @settings.slot_count
     invariant @learned.places.has_tiles(stances[current(left)].active)
 
     (from, to) = (current(left), current(left - 1))
     state = stances[from].outlook.state_after(pedal)
     prove identical(state, journey.state.after(pedal.acceleration, journey.lurch))
-        and stances[from].outlook.place_after(pedal) == tiles.place_of(state) by {
-      unfold stances[from].outlook.is_from(journey.state, journey.lurch)
-    }
+      and stances[from].outlook.place_after(pedal) == tiles.place_of(state)
 
     if state.fall() is not none { break }
 

@@ -102,7 +102,6 @@ pub fn Weights.new(slot_count: SlotCount) -> Weights {
 
   var words = List.filled(directory.max_words, u64(0))
   words[..words_per_cell].copy_from(no_cell_words)
-  proof new_trail_has_only_no_cell(Trail.new())
   Weights { places: Directory.new(slot_count), words }
 }
 
@@ -290,13 +289,11 @@ fn Weights.values_from_slots(self, active: Tiles, step_value: Int) -> Values {
 
   var values = [0, 0, 0, step_value]
   for done, pedal in Pedal.all {
-    invariant values[taken] == step_value
     invariant every other: Pedal {
       values[Int(other)] == if Int(other) < done { @value_of(active, other) } else { 0 }
     }
 
     for slot in tiles.slots_of(active, pedal, @slot_count()) { values[Int(pedal)] += @at(slot) }
-    proof unfold @value_of(active, pedal)
   }
 
   values
@@ -445,11 +442,6 @@ fn Weights.update_each_cell(edit self, change: i32) {
   claim @is_update_of(old self, change)
 
   proof spare_cells_are_blank(self)
-  prove every cell: Cell {
-    if cell > @places.last_cell { due_to(@recent, cell, change) == 0 }
-  } by {
-    unfold due_to(@recent, cell, change)
-  }
 
   @headroom = 0  // Nothing more is known until every weight has been seen.
   var largest = 0

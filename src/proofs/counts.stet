@@ -54,12 +54,6 @@ proof fn new_trail_has_only_no_cell(recent: Trail) {
   }
 
   claim every cell: Cell { unpaid_to(recent, cell) == 0 }
-
-  prove every cell: Cell {
-    every seat in 0..trail.max_steps {
-      recent.tiles_in(seat, cell) == if cell == no_cell { tiles.grid_count } else { 0 }
-    }
-  }
 }
 
 proof fn spare_cells_are_blank(learned: Weights) {
@@ -126,9 +120,8 @@ proof fn counts_after_reseating(before: Trail, after: Trail, seat: Seat, cell: C
   (gone, come) = (before.tiles_in(seat, cell), after.tiles_in(seat, cell))
   one = one_tile_in[seat][1]
   others = counts_of(before, cell) - gone * one
-  prove 0 <= others < 1 << 60 by { cases seat }
-  prove counts_of(after, cell) == others + come * one by { cases seat }
-  prove plus_times(counts_of(before, cell), gone, 0 -% one) == others by { cases seat }
+  prove 0 <= others < 1 << 60
+  prove plus_times(counts_of(before, cell), gone, 0 -% one) == others
 }
 
 // The step that leaves a seat pays in just what was waiting there.
@@ -153,9 +146,7 @@ proof fn weight_after_reseating(
   claim Int.wrap(now_paid) + unpaid_to(after, cell) == Int.wrap(paid) + unpaid_to(before, cell)
 
   count = before.tiles_in(seat, cell)
-  prove unpaid_to(after, cell) == unpaid_to(before, cell) - count * before.earnings[seat] by {
-    cases seat
-  }
+  prove unpaid_to(after, cell) == unpaid_to(before, cell) - count * before.earnings[seat]
 
-  prove Int.wrap(now_paid) == Int.wrap(paid) + count * before.earnings[seat] by { cases count }
+  prove Int.wrap(now_paid) == Int.wrap(paid) + count * before.earnings[seat]
 }

@@ -59,8 +59,6 @@ proof fn share_is_limited(count: Int, change: Int, age: Age) {
 
   claim (count * trail.faded(change, age)).abs()
     <= tiles.grid_count * trail.faded(change.abs(), age)
-
-  prove trail.faded(change, age).abs() == trail.faded(change.abs(), age) by { cases age }
 }
 
 proof fn slot_is_owed_what_its_cell_is_due(
@@ -77,7 +75,6 @@ proof fn slot_is_owed_what_its_cell_is_due(
     == if cell == no_cell { 0 } else { due_to(before.recent, cell, change) }
 
   recent = before.recent
-  prove every age in 0..trail.max_steps { after.tiles_in(slot, age) == before.tiles_in(slot, age) }
   prove every age in 0..trail.max_steps {
     after.tiles_in(slot, age) * trail.faded(change, age)
       == if cell == no_cell {

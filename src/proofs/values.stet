@@ -50,11 +50,7 @@ proof fn sum_is_worth_its_cells(learned: Weights, active: Tiles, pedal: Pedal, s
   ]
   counts_add_up(recent, cells, sum[1])
   prove every cell in cells { Int.wrap(learned.words[cell]).abs() <= missing }
-  unpaid = sum_of_eight(grid => unpaid_to(recent, cells[grid]))
   prove Int.wrap(sum[0]) == sum_of_eight(grid => Int.wrap(learned.words[cells[grid]]))
-  prove Int.wrap(sum[0] +% u64.wrap(unpaid)) == Int.wrap(sum[0]) + unpaid
-  unfold worth(sum, learned.recent.earnings)
-  unfold learned.value_by_cells(active, pedal)
 }
 
 proof fn counts_add_up(recent: Trail, cells: Cells, counts: u64) {
@@ -66,8 +62,6 @@ proof fn counts_add_up(recent: Trail, cells: Cells, counts: u64) {
   prove counts == sum_of_eight(seat => tiles_among(recent, seat, cells) << (8 * seat))
   prove every seat in 0..trail.max_steps {
     (counts >> (8 * seat)) & 0x7f == tiles_among(recent, seat, cells)
-  } by {
-    cases seat
   }
 
   unpaid_adds_up(recent, cells)
