@@ -93,6 +93,7 @@ pub fn Trainer.crowding(self) -> Crowding { @census.crowding(@learned.places) }
 // Takes up to max_steps more steps. How the training is divided up doesn't affect the result.
 pub simd fn Trainer.train(edit self, max_steps: Size) uses nothing {
   claim never allocates
+  claim @settings == old @settings
   claim @steps_done == min(old @steps_done + max_steps, @settings.steps)
 
   // Each step has one update, which meets the conditions on `learn`.

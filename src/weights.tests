@@ -121,6 +121,14 @@ test "a tile that was active more than eight steps ago is left alone" {
   expect weights.all() == [0, 0, -2184, -2912, -3888, -5184, -6912, -9216, -12_288, -16_384]
 }
 
+// Paying every update in at once would meet all the claims, but would make training far too slow.
+test "an update as large as an ordinary fall's waits in the trail" {
+  before = after_steps(4, [[0; 8], [1; 8]])
+  var weights = copy before
+  weights.update(-420_000)
+  expect weights.all() == [-2_520_000, -3_360_000, 0, 0] and weights.words == before.words
+}
+
 test "a weight stops at the end of its range, and doesn't wrap around" {
   change = each(i32.min_value(), i32.max_value())
   var weights = after_steps(1, [[0; 8], [0; 8]])
