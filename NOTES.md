@@ -11,10 +11,13 @@
 ## Rules that always hold
 1. The same state and action always select the same slots.
 2. Every slot that's selected is inside the table, whatever its size.
-3. An update changes only the weights of recently active tiles.
+3. An update changes only the weights of recently active tiles: those of this ride's last eight
+   steps. Nothing else changes a rider's weights.
 4. An update agrees with the slow, obvious calculation, even when several tiles share a slot.
 5. The same seed and settings reproduce the same ride.
 6. Training manages millions of steps in seconds, and allocates nothing for a step.
+7. An action's value is the sum of the weights in its slots, and pairs share a weight exactly when
+   they share a slot.
 
 ## Other rules
 - A size needn't be a power of two. The dial and the sweep start at `--slots`, and halve it,

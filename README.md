@@ -35,6 +35,7 @@ lasts 1.3 s.
 | directory.stet | Remembers each pair's slot, and stores only the slots that the rider has reached. |
 | weights.stet, trail.stet | The table, and the update. It goes to the tiles of the last eight steps, and fades by a quarter for each step back. A step's shares are added up and written once, and reading a weight allows for those that are waiting. |
 | policy.stet, outlook.stet, training.stet | Sarsa(λ), whose only feedback is a penalty for a fall. It takes 11 to 16 million steps a second on one 2 GHz core. |
+| weight_terms.stet, journey.stet, proofs/ | Only for proofs: the slow calculation, a plain ride, and the lemmas |
 | ride.stet, crowding.stet, experiment.stet | Measuring a rider |
 | schedule.stet | Sharing a sweep's riders among the cores |
 | dial.stet, view.stet, replay.stet, sketch.stet, report.stet | Showing it |
@@ -43,27 +44,55 @@ On four of those cores, `sweep --slots 1048576 --steps 10000000` takes about 5 s
 the dial down through its 17 sizes takes about 3 s and 4 MB.
 
 ## What's proved
-- The hash sends every pair to a slot inside the table, at any size, and no other slot is looked up
-  or stored.
-- Adding a step to the trail keeps the latest eight, in order.
-- Training allocates nothing once the rider has been set up.
+These hold for every size of table, every seed and any length of training, in each call that returns.
+`stet prove --list-claims` prints the claims.
 
-The compiler also checks that choosing slots, training and test rides read no clock, no outside
-randomness and nothing else but their arguments. So the same state and action select the same slots,
-and the same seed and settings give the same ride.
+**Slots** (tiles.stet, directory.stet)
+- The hash sends every pair to a slot inside the table, and no other slot is looked up or stored.
+- Pairs share a weight exactly when they're hashed to the same slot. A pair keeps its place in
+  memory until the table is restarted for a new rider.
+- Once a state's measurements have been rounded to eighths of a tile, its tiles are those of a plain
+  calculation for each grid.
+
+**Weights** (weights.stet, in the terms of weight_terms.stet)
+- An update changes only the weights in the slots of this ride's last eight steps.
+- Each weight ends up exactly as the slow calculation says: its old value plus a faded share for
+  every one of those tiles that's in its slot, stopping at the limits of a 32-bit number.
+- However crowded a slot is, its weight never moves the opposite way from the update.
+- Starting a ride, planning a step and taking it leave every weight as it was. In a new or restarted
+  table, every weight is 0.
+- An action's value is the sum of the weights in its eight slots, in training and in test rides.
+
+**The rider** (training.stet, journey.stet, ride.stet)
+- Training takes as many steps as it's asked to, up to `--steps`, and each has exactly one update.
+- That update goes to the steps just taken: the tiles of the states that the physics led through,
+  with the actions taken there. No step of an earlier ride earns anything.
+- Its error is Sarsa's, on the current weights: the penalty for a fall, or else the discounted value
+  of the action chosen next, less the value of the action just taken.
+- Each step of a test ride takes an action that has the highest value.
+
+The proofs stop at the hash, the physics and the rounding of measurements. The claims call the same
+code for those as the program does, so they wouldn't notice a slip there. They say nothing of the
+random draws, of how an error is scaled into an update, or of speed.
+
+## What the compiler checks
+- Training allocates nothing once the rider has been set up.
+- Choosing slots, training and test rides read no clock, no outside randomness and nothing else but
+  their arguments. So the same state and action select the same slots, and the same seed and
+  settings give the same ride, if the training is divided up in the same way.
 
 ## What's only tested
-- That an update changes only the slots in the trail of recent steps, and that each ends up exactly
-  as the slow calculation says: its old weight plus a share for every tile in it, stopping at the
-  limits of a 32-bit number. These are the two `tested` claims in weights.stet.
-- That the directory remembers each pair's slot, and that pairs share a weight exactly when they
-  share a slot.
-- That the right tiles are active, and that the trainer gives each update the right trail and the
-  right error. Every weight, score and count is compared with the plain version in src/plain.tests,
-  and test/answers.sh compares long sweeps with what the program printed before it was tuned.
-- That the hash spreads tiles evenly, and that the rider learns, and learns quickly.
-- That the dial, which trains in slices, and the sweep, which uses all cores, get the same results,
-  and that a rider inherits nothing from the one whose memory it reuses.
-- The physics, the drawing and the keys.
+- That it makes no difference how training is divided up. So the dial, which trains in slices, and
+  the sweep, which uses all cores, get the same results, and a rider that reuses another's memory
+  ends up as a new one would.
+- The rounding of measurements, the random draws, the choice between exploring and the best action,
+  the learning rate, the scores and the crowding. Every weight, score and count is compared with the
+  plain version in src/plain.tests, and test/answers.sh compares long sweeps with what the program
+  printed before it was tuned.
+- That the hash spreads tiles evenly, that the rider learns, and that training is fast.
+- The physics, the drawing, the keys and the options.
 
-That an update's size fits in 32 bits is checked at run time.
+## What's checked at run time
+It isn't proved that the program never panics. It checks as it runs that an update's size fits in 32
+bits and that the directory has room for another slot, and both are tested at their limits. Some
+indexes and sums are checked too, which `stet check -v` lists.
