@@ -72,6 +72,19 @@ test "the bar of slots is in proportion" {
     == "░ 50% empty  ▒ 37% one pair  █ 12% shared"
 }
 
+// These are the counts for `--slots 1048576`, in the bar that an 80-column screen has.
+test "a roomy table's slots aren't drawn as shared when nearly all that are used have one pair" {
+  crowd = Crowding {
+    pairs: 19_147,
+    empty_slots: 1_029_563,
+    private_slots: 18_879,
+    shared_slots: 134,
+    worst: 2,
+  }
+
+  expect slot_bar(crowd, 45).map(run => run.text).join("") == "░".repeat(44) + "▒"
+}
+
 type Side = Int where 1 <= it <= 100
 
 test "the screen can be any size" (columns: Side, rows: Side) {
