@@ -85,6 +85,31 @@ test "a roomy table's slots aren't drawn as shared when nearly all that are used
   expect slot_bar(crowd, 45).map(run => run.text).join("") == "░".repeat(44) + "▒"
 }
 
+test "each kind of slot gets its share of the bar, and a rarer kind never gets more" (
+  counts: [u16; 3],
+  width: u8,
+) {
+  total = counts.sum(count => Int(count))
+  if total == 0 { return }  // A table has at least one slot.
+  crowd = Crowding {
+    pairs: Int(counts[1]) + 2 * Int(counts[2]),
+    empty_slots: counts[0],
+    private_slots: counts[1],
+    shared_slots: counts[2],
+    worst: 2,
+  }
+
+  bar = slot_bar(crowd, width).map(run => run.text).join("")
+  drawn = [bar.count("░"), bar.count("▒"), bar.count("█")]
+  expect drawn.sum() == width
+  for kind in 0..3 {
+    expect (drawn[kind] * total - Int(counts[kind]) * Int(width)).abs() < total
+    for other in 0..3 {
+      if counts[kind] < counts[other] { expect drawn[kind] <= drawn[other] }
+    }
+  }
+}
+
 type Side = Int where 1 <= it <= 100
 
 test "the screen can be any size" (columns: Side, rows: Side) {
