@@ -108,14 +108,17 @@ fn table_name(slot_count: Int) -> Text {
   "{slot_count.with_commas()} {if slot_count == 1 { "slot" } else { "slots" }} in {report.memory(slot_count)}"
 }
 
+// A whole number of columns. It's a Decimal so that it can be split in proportion.
+type Columns = Decimal(0)
+
 // The whole table as a bar, with its slots sorted by how many pairs they hold.
 fn slot_bar(crowd: Crowding, width: Size) -> List<Run> {
-  empty_end = width * crowd.empty_slots / crowd.slot_count()
-  private_end = width * (crowd.empty_slots + crowd.private_slots) / crowd.slot_count()
+  counts = [crowd.empty_slots, crowd.private_slots, crowd.shared_slots]
+  widths = Columns.units(width).split_by_weights(counts) else panic("a table has a slot")
   [
-    Run { text: "░".repeat(empty_end), style: empty_style },
-    Run { text: "▒".repeat(private_end - empty_end), style: private_style },
-    Run { text: "█".repeat(width - private_end), style: shared_style },
+    Run { text: "░".repeat(widths[0].units), style: empty_style },
+    Run { text: "▒".repeat(widths[1].units), style: private_style },
+    Run { text: "█".repeat(widths[2].units), style: shared_style },
   ]
 }
 
