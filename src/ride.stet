@@ -36,6 +36,12 @@ inline fn Attempt.step(edit self, learned: Weights) -> Frame {
     learned.value_of(active, other) <= learned.value_of(active, result.pedal)
   }
 
+  // That's the action that moves the rider, and the frame shows where it led.
+  claim identical(result.state, @state)
+  claim any Lurch.draw(_) returned drawn {
+    identical(@state, (old @state).after(result.pedal.acceleration, drawn))
+  }
+
   pedal = policy.best(learned.values(tiles.active_tiles(@state))).pedal
   lurch = Lurch.draw(edit @rng)
   @state.step(pedal, lurch)
