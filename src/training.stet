@@ -66,7 +66,16 @@ pub type Trainer {
 
 spec fn Trainer.stance(self) -> Stance { @practice.stances[current(@settings.steps - @steps_done)] }
 
+// Whether the rider knows nothing, and has all of its training ahead of it.
+spec fn Trainer.is_untrained(self) -> Bool {
+  @steps_done == 0
+    and @practice.steps_left == 0
+    and every slot in 0..@settings.slot_count { @learned.weight(slot) == 0 }
+}
+
 pub fn Trainer.new(settings: Settings) -> Trainer uses nothing {
+  claim result.settings == settings and result.is_untrained()
+
   Trainer {
     settings,
     learned: Weights.new(settings.slot_count),
@@ -78,6 +87,8 @@ pub fn Trainer.new(settings: Settings) -> Trainer uses nothing {
 
 // Starts on a new rider, in the last one's memory.
 pub fn Trainer.restart(edit self, slot_count: SlotCount) uses nothing {
+  claim @settings == Settings { ..old @settings, slot_count } and @is_untrained()
+
   @settings.slot_count = slot_count
   @learned.restart(slot_count)
   @steps_done = 0
@@ -99,6 +110,9 @@ pub simd fn Trainer.train(edit self, max_steps: Size) uses nothing {
   // Each step has one update, which meets the conditions on `learn`.
   claim learn.calls.size == @steps_done - old @steps_done
   claim never uses Weights.update except [learn]
+
+  // Nothing that has been learned is wiped.
+  claim Weights.restart never called
 
   end = @steps_done + min(max_steps, @settings.steps - @steps_done)
   while @steps_done < end {
