@@ -223,6 +223,8 @@ inline fn learn(
   steps_left: Int,
   steps: Size,
 ) {
+  proved require 0 < steps_left <= steps
+
   // The update goes to the steps of this ride, and the latest is the one that was just taken.
   proved require learned.ride == journey.steps and not journey.steps.is_empty()
 
@@ -231,6 +233,9 @@ inline fn learn(
     == target(learned, journey) - learned.value_of(journey.steps[0].active, journey.steps[0].pedal)
 
   claim Weights.update.calls.size == 1
+
+  // The update never goes against the error.
+  claim before Weights.update(_, change) { change == 0 or Int(change).sign() == error.sign() }
   claim learned.places == old learned.places and learned.ride == old learned.ride
 
   learned.update(correction(error, steps_left, steps))
@@ -245,6 +250,9 @@ spec fn target(learned: Weights, journey: Journey) -> Int {
 
 // The change that corrects part of the error in the value of the action that was just taken.
 inline fn correction(error: Int, steps_left: Int, steps: Size) -> i32 {
+  proved require 0 < steps_left <= steps
+  claim result == 0 or Int(result).sign() == error.sign()
+
   remaining = F64(steps_left) / F64(steps)
   change = F64(error) * (first_learning_rate / F64(tiles.grid_count) * remaining)
 
@@ -258,5 +266,12 @@ inline fn draw_whim(edit rng: Rng) -> Pedal? {
 }
 
 inline fn decide(values: Values, whim: Pedal?) -> Choice {
+  claim result.value == values[Int(result.pedal)]
+  claim if whim is some(pedal) {
+    result.pedal == pedal
+  } else {
+    every other: Pedal { values[Int(other)] <= result.value }
+  }
+
   if whim is some(pedal) { policy.weigh(values, pedal) } else { policy.best(values) }
 }
