@@ -98,6 +98,11 @@ pub inline fn active_tiles(state: Unicycle) -> Tiles uses nothing { tiles_at(pla
 
 pub inline fn pair_of(tile: Tile, pedal: Pedal) -> Pair { Int(tile) + Int(pedal) }
 
+// The hash is given both the tile and the action.
+pub proof fn no_two_pairs_have_one_number(a: Tile, a_pedal: Pedal, b: Tile, b_pedal: Pedal) {
+  claim (pair_of(a, a_pedal) == pair_of(b, b_pedal)) == (a == b and a_pedal == b_pedal)
+}
+
 pub inline fn slots_of(tiles: Tiles, pedal: Pedal, slot_count: SlotCount) -> Slots uses nothing {
   claim every slot in result { slot < slot_count }
   claim every grid, slot in result { slot == slot_of(pair_of(tiles[grid], pedal), slot_count) }
