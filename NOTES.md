@@ -6,7 +6,8 @@
 - The spec says that each active tile is hashed into "one weight table". I took that to fix which
   tiles share a weight, and not how the table is laid out. So a pair's slot is hashed once and then
   remembered, and only the slots that have been reached are stored. Every weight is what it would be
-  in a plain array.
+  in a plain array. But the program's own memory doesn't follow the dial: a rider takes about half
+  a megabyte even with one slot, and the memory that's shown is what a plain array would need.
 
 ## Rules that always hold
 1. The same state and action always select the same slots.
@@ -29,4 +30,6 @@
 - The replay is the test ride of median length, at real speed, and it loops. The last of a fall is
   drawn for show, and isn't counted as time upright.
 - Percentages are rounded down, so 100% means all.
+- In the bar of slots, each kind is within a column of its share, and a rarer kind never gets more
+  room than a commoner one. So a kind that's rare enough gets none.
 - The exit code is 2 for a bad option, 1 if the dial has no terminal, and 130 after Ctrl-C.

@@ -48,7 +48,8 @@ These hold for every size of table, every seed and any length of training, in ea
 `stet prove --list-claims` prints the claims.
 
 **Slots** (tiles.stet, directory.stet)
-- The hash sends every pair to a slot inside the table, and no other slot is looked up or stored.
+- Each tile and action make a pair of their own. The hash sends every pair to a slot inside the
+  table, and no other slot is looked up or stored.
 - Pairs share a weight exactly when they're hashed to the same slot. A pair keeps its place in
   memory until the table is restarted for a new rider.
 - Once a state's measurements have been rounded to eighths of a tile, its tiles are those of a plain
@@ -64,16 +65,18 @@ These hold for every size of table, every seed and any length of training, in ea
 - An action's value is the sum of the weights in its eight slots, in training and in test rides.
 
 **The rider** (training.stet, journey.stet, ride.stet)
+- A new or restarted rider has every weight at 0 and no steps done. Training never restarts its table.
 - Training takes as many steps as it's asked to, up to `--steps`, and each has exactly one update.
 - That update goes to the steps just taken: the tiles of the states that the physics led through,
   with the actions taken there. No step of an earlier ride earns anything.
 - Its error is Sarsa's, on the current weights: the penalty for a fall, or else the discounted value
-  of the action chosen next, less the value of the action just taken.
-- Each step of a test ride takes an action that has the highest value.
+  of the action chosen next, less the value of the action just taken. The update never goes the
+  opposite way from that error.
+- Each step of a test ride picks an action that has the highest value, and the rider moves by it.
 
 The proofs stop at the hash, the physics and the rounding of measurements. The claims call the same
 code for those as the program does, so they wouldn't notice a slip there. They say nothing of the
-random draws, of how an error is scaled into an update, or of speed.
+random draws, of how large an update an error leads to, or of speed.
 
 ## What the compiler checks
 - Training allocates nothing once the rider has been set up.
@@ -90,6 +93,7 @@ random draws, of how an error is scaled into an update, or of speed.
   plain version in src/plain.tests, and test/answers.sh compares long sweeps with what the program
   printed before it was tuned.
 - That the hash spreads tiles evenly, that the rider learns, and that training is fast.
+- That the dial and the sweep restart the rider for each size.
 - The physics, the drawing, the keys and the options.
 
 ## What's checked at run time
