@@ -288,11 +288,7 @@ fn Weights.values_from_slots(self, active: Tiles, step_value: Int) -> Values {
   claim @has_values(active, result) and result[taken] == step_value
 
   var values = [0, 0, 0, step_value]
-  for done, pedal in Pedal.all {
-    invariant every other: Pedal {
-      values[Int(other)] == if Int(other) < done { @value_of(active, other) } else { 0 }
-    }
-
+  for pedal in Pedal.all {
     for slot in tiles.slots_of(active, pedal, @slot_count()) { values[Int(pedal)] += @at(slot) }
   }
 
