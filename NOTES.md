@@ -1,13 +1,7 @@
 # Notes
 
 ## Open questions
-- The spec wants a table "small enough for the processor's cache", and caches differ. The table
-  starts at 65,536 slots (256 KiB), and `--slots` is refused above 1,048,576 (4 MiB).
-- The spec says that each active tile is hashed into "one weight table". I took that to fix which
-  tiles share a weight, and not how the table is laid out. So a pair's slot is hashed once and then
-  remembered, and only the slots that have been reached are stored. Every weight is what it would be
-  in a plain array. But the program's own memory doesn't follow the dial: a rider takes about half
-  a megabyte even with one slot, and the memory that's shown is what a plain array would need.
+None.
 
 ## Rules that always hold
 1. The same state and action always select the same slots.
@@ -19,8 +13,12 @@
 6. Training manages millions of steps in seconds, and allocates nothing for a step.
 7. An action's value is the sum of the weights in its slots, and pairs share a weight exactly when
    they share a slot.
+8. The table may have any layout, so long as every weight is what a plain array would hold.
 
 ## Other rules
+- The table starts at 65,536 slots (256 KiB), and `--slots` is refused above 1,048,576 (4 MiB).
+- The program's own memory needn't shrink with the dial. README.md has to say that the memory shown
+  is the table's, and not the working form's.
 - A size needn't be a power of two. The dial and the sweep start at `--slots`, and halve it,
   rounding down, until they reach 1.
 - Each size trains a new rider from nothing, with the same seed, and faces the same 100 test rides.
