@@ -116,3 +116,31 @@ test "the screen can be any size" (columns: Side, rows: Side) {
   var screen = Screen.new(quick, (columns, rows))
   _ = screen.after("", 3)
 }
+
+const usual = Settings { slot_count: 65_536, steps: 2_000_000, seed: 1 }
+
+fn top_line_at(columns: Int, rows: Int, seed: u64 = 1) -> Text {
+  var screen = Screen.new(Settings { ..usual, seed }, (columns, rows))
+  screen.text().lines()[0]
+}
+
+test "at 80 by 24, the top line has the name, and there's no hint" {
+  var screen = Screen.new(usual, (80, 24))
+  text = screen.text()
+  expect text.starts_with("The Drunken Unicyclist") and not text.contains("Enlarge")
+}
+
+test "a smaller screen asks for more room" {
+  (columns, rows) = each((120, 16), (79, 24), (80, 23))
+  line = top_line_at(columns, rows)
+  expect line.starts_with("Enlarge to 80x24 for the full view")
+  expect line.ends_with("2,000,000 training steps, seed 1")
+}
+
+test "the steps and seed follow the hint only if they fit whole" {
+  expect top_line_at(67, 24)
+    == "Enlarge to 80x24 for the full view 2,000,000 training steps, seed 1"
+  expect top_line_at(each(66, 40), 24) == "Enlarge to 80x24 for the full view"
+  expect top_line_at(34, 1) == "Enlarge to 80x24 for the full view"
+  expect top_line_at(80, 16, seed: u64.max_value()) == "Enlarge to 80x24 for the full view"
+}

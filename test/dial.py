@@ -3,6 +3,7 @@
 import fcntl
 import os
 import pty
+import re
 import signal
 import struct
 import subprocess
@@ -11,10 +12,14 @@ import termios
 signal.alarm(60)  # Fail, and don't hang, if something never appears.
 
 
+def set_size(terminal, columns, rows):
+    fcntl.ioctl(terminal, termios.TIOCSWINSZ, struct.pack("4H", rows, columns, 0, 0))
+
+
 class Dial:
-    def __init__(self, *options):
+    def __init__(self, *options, size=(80, 24)):
         self.keyboard, terminal = pty.openpty()
-        fcntl.ioctl(terminal, termios.TIOCSWINSZ, struct.pack("4H", 24, 80, 0, 0))
+        set_size(terminal, *size)
         self.program = subprocess.Popen(
             [os.environ["PROGRAM"], *options], stdin=terminal, stdout=terminal
         )
@@ -22,9 +27,19 @@ class Dial:
 
     def press(self, keys, expected):
         os.write(self.keyboard, keys)
+        return self.read_until(expected)
+
+    def resize(self, columns, rows):
+        """Returns the screen that's redrawn, whose last line lists the keys."""
+        set_size(self.keyboard, columns, rows)
+        self.program.send_signal(signal.SIGWINCH)  # Only a controlling terminal sends this itself.
+        return self.read_until(b"quit")
+
+    def read_until(self, expected):
         output = b""
         while expected not in output:
             output += os.read(self.keyboard, 4096)
+        return output.decode(errors="replace")
 
     def quit(self):
         os.write(self.keyboard, b"q")
@@ -50,4 +65,18 @@ dial.quit()
 dial = Dial("--slots", "1048576", "--steps", str(2**56))
 dial.press(b"", b"1,048,576 slots")
 dial.press(DOWN, b"524,288 slots")
+dial.quit()
+
+# The hint comes and goes with no key pressed, and the replay stays where it was paused.
+HINT = "Enlarge to 80x24 for the full view"
+dial = Dial(size=(120, 16))
+assert HINT in dial.read_until(b"58.2 s on average")
+moment = re.search(r"The median ride: [0-9.]+ of [0-9.]+ s, paused", dial.press(b"p", b"paused"))[0]
+large = dial.resize(120, 24)
+assert "The Drunken Unicyclist" in large and HINT not in large
+assert moment in large and "58.2 s on average" in large
+stage = large[large.rindex(moment) : large.rindex("lean")]
+assert re.search("[\u2801-\u28ff]", stage)  # The rider is drawn in Braille dots.
+small = dial.resize(120, 16)
+assert HINT in small and moment in small
 dial.quit()
