@@ -115,6 +115,7 @@ type Side = Int where 1 <= it <= 100
 test "the screen can be any size" (columns: Side, rows: Side) {
   var screen = Screen.new(quick, (columns, rows))
   _ = screen.after("", 3)
+  screen.expect_top_line(columns, rows)
 }
 
 const usual = Settings { slot_count: 65_536, steps: 2_000_000, seed: 1 }
@@ -143,4 +144,65 @@ test "the steps and seed follow the hint only if they fit whole" {
   expect top_line_at(each(66, 40), 24) == "Enlarge to 80x24 for the full view"
   expect top_line_at(34, 1) == "Enlarge to 80x24 for the full view"
   expect top_line_at(80, 16, seed: u64.max_value()) == "Enlarge to 80x24 for the full view"
+}
+
+// Checks the top line against the rule, at whatever size the screen has.
+fn Screen.expect_top_line(edit self, columns: Int, rows: Int) {
+  text = @text()
+  line = text.lines()[0]
+  request = "Enlarge to 80x24 for the full view"
+  details = report.describe(@state.trainer.settings)
+  if columns >= 80 and rows >= 24 {
+    expect line.starts_with("The Drunken Unicyclist") and not text.contains("Enlarge")
+  } else if "{request} {details}".size <= columns {
+    expect line == request + details.pad_start(columns - request.size)
+  } else {
+    expect line == request.first_bytes(columns).trim_end()
+  }
+}
+
+test "the hint is there just when the screen is too small, in training, replay and pause" {
+  (columns, rows) = (each(1, 33, 34, 35, 60, 61, 79, 80, 81), each(1, 2, 3, 23, 24, 25))
+  var screen = Screen.new(quick, (columns, rows))
+  screen.expect_top_line(columns, rows)
+  expect screen.state.is_training()
+  for keys in ["", "p"] {
+    _ = screen.after(keys, 1)
+    screen.expect_top_line(columns, rows)
+  }
+
+  expect screen.state.is_paused and not screen.state.is_training()
+}
+
+type Action = resize(Side, Side) | shrink | grow | pause | rewind | wait
+
+test "resizing brings the hint or takes it away, and leaves the dial as it would have been" (
+  seed: u64,
+  actions: List<Action>,
+) {
+  settings = Settings { ..quick, seed }
+  var resized = Screen.new(settings), steady = Screen.new(settings), size = (80, 24)
+  for action in actions {
+    if action is :resize(columns, rows) {
+      size = (columns, rows)
+      resized.session.resize(size)
+    }
+
+    (keys, ticks) = match action {
+      :resize(_, _) => ("", 0)
+      :shrink => (down, 0)
+      :grow => (up, 0)
+      :pause => ("p", 0)
+      :rewind => ("r", 0)
+      :wait => ("", 1)
+    }
+
+    _ = resized.after(keys, ticks)
+    _ = steady.after(keys, ticks)
+    resized.expect_top_line(size.0, size.1)
+    got = resized.state
+    expected = steady.state
+    expect got.notches == expected.notches and got.position == expected.position
+    expect got.is_paused == expected.is_paused and got.tick == expected.tick
+  }
 }
