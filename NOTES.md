@@ -14,6 +14,9 @@ None.
 7. An action's value is the sum of the weights in its slots, and pairs share a weight exactly when
    they share a slot.
 8. The table may have any layout, so long as every weight is what a plain array would hold.
+9. The dial asks for more room exactly when the terminal is narrower than 80 columns or shorter than
+   24 rows.
+10. Resizing never changes a rider's results, the chosen size, or whether the replay is paused.
 
 ## Other rules
 - The table starts at 65,536 slots (256 KiB), and `--slots` is refused above 1,048,576 (4 MiB).
@@ -27,6 +30,10 @@ None.
 - While the dial trains, it draws and reads the keys after each million steps.
 - The replay is the test ride of median length, at real speed, and it loops. The last of a fall is
   drawn for show, and isn't counted as time upright.
+- In a small terminal, "Enlarge to 80x24 for the full view" replaces the program's name, in training,
+  replay and pause alike. The steps and seed stay at the right if they fit whole after a space, and
+  are otherwise left out. Below 34 columns the hint is cut at its right, with no ellipsis. `sweep`
+  never shows it.
 - Percentages are rounded down, so 100% means all.
 - In the bar of slots, each kind is within a column of its share, and a rarer kind never gets more
   room than a commoner one. So a kind that's rare enough gets none.

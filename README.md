@@ -9,7 +9,8 @@ table, and watch what the collisions do to its riding.
     tmp/main --slots 3000 --steps 500000 --seed 7
 
 Down halves the table and trains a new rider, and Up goes back. `p` pauses the replay, `r` restarts
-it, and `q` quits. The rider is drawn in Braille dots, so the terminal's font needs those.
+it, and `q` quits. The rider is drawn in Braille dots, so the terminal's font needs those. If the
+terminal has fewer than 80 columns or 24 rows, the top line asks you to enlarge it.
 
 Here are some rows of `sweep`. Nearly every tile can share its slot before the rider minds much:
 
@@ -94,6 +95,8 @@ random draws, of how large an update an error leads to, or of speed.
   printed before it was tuned.
 - That the hash spreads tiles evenly, that the rider learns, and that training is fast.
 - That the dial and the sweep restart the rider for each size.
+- That the dial asks for more room just when the terminal is too small, and that resizing leaves the
+  results, the chosen size and the pause alone.
 - The physics, the drawing, the keys and the options.
 
 ## What's checked at run time

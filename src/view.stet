@@ -7,11 +7,17 @@ import ./experiment { Outcome }
 import ./replay
 import ./report
 import ./ride
+import ./training { Settings }
 import ./unicycle
 
 // That's about 60 ms of training between frames, which is as long as a key should wait. The view
 // sleeps after each slice, and a core that has just slept can be much slower for a while.
 const steps_per_slice = 1_000_000
+
+// The size of terminal that the full view needs.
+const full_columns = 80
+const full_rows = 24
+const hint = "Enlarge to {full_columns}x{full_rows} for the full view"
 
 const dial_width = 31
 const dial_bar_width = 10
@@ -22,26 +28,15 @@ const private_style = Style { color: :green }
 const shared_style = Style { color: :red }
 
 pub fn show(edit state: Dial) {
-  ui.row(() => {
-    ui.label("The Drunken Unicyclist", style: Style { bold: true })
-    ui.spacer()
-    ui.label(report.describe(state.trainer.settings), style: dim)
+  ui.with_size((columns, rows) => {
+    top_line(state.trainer.settings, columns, rows)
+
+    // With no row of its own, the rest would put its ellipsis over the end of the top line.
+    if rows > 1 {
+      panels(state)
+      ui.key_help()
+    }
   })
-
-  ui.row(height: :fill, () => {
-    ui.column(width: :fill, () => {
-      if state.notch().outcome is some(outcome) {
-        replay_panel(outcome, state.tick, state.is_paused)
-        results_panel(outcome)
-      } else {
-        training_panel(state)
-      }
-    })
-
-    dial_panel(state)
-  })
-
-  ui.key_help()
 
   handle_keys(edit state)
   if state.is_training() {
@@ -57,6 +52,34 @@ fn handle_keys(edit state: Dial) {
   if ui.is_pressed(:char('p'), help: "pause") { state.is_paused = not state.is_paused }
   if ui.is_pressed(:char('r'), help: "replay") { state.rewind() }
   if ui.is_pressed(:char('q'), help: "quit") { ui.quit() }
+}
+
+fn top_line(settings: Settings, columns: Size, rows: Size) {
+  has_room = columns >= full_columns and rows >= full_rows
+  title = if has_room { "The Drunken Unicyclist" } else { hint.first_bytes(columns) }
+  details = report.describe(settings)
+  ui.row(() => {
+    ui.label(title, style: Style { bold: true })
+    if has_room or hint.size + 1 + details.size <= columns {
+      ui.spacer()
+      ui.label(details, style: dim)
+    }
+  })
+}
+
+fn panels(state: Dial) {
+  ui.row(height: :fill, () => {
+    ui.column(width: :fill, () => {
+      if state.notch().outcome is some(outcome) {
+        replay_panel(outcome, state.tick, state.is_paused)
+        results_panel(outcome)
+      } else {
+        training_panel(state)
+      }
+    })
+
+    dial_panel(state)
+  })
 }
 
 fn training_panel(state: Dial) {

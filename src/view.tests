@@ -1,5 +1,3 @@
-import ./training { Settings }
-
 const down = "\x1b[B"
 const up = "\x1b[A"
 
@@ -205,4 +203,7 @@ test "resizing brings the hint or takes it away, and leaves the dial as it would
     expect got.notches == expected.notches and got.position == expected.position
     expect got.is_paused == expected.is_paused and got.tick == expected.tick
   }
+
+  resized.session.resize((80, 24))
+  expect resized.text() == steady.text()
 }
