@@ -135,3 +135,16 @@ test "a weight stops at the end of its range, and doesn't wrap around" {
   weights.update(change)
   expect weights.all() == [Int(change)]
 }
+
+test "tables with the same steps and trail are unequal if one stored weight differs" {
+  slot = each(0..3)
+  var weights = after_steps(3, [[0; 8], [1; 8], [2; 8]])
+  weights.update(100)
+  var other = copy weights, expected = weights.all()
+  expect other == weights
+
+  other.words[other.places.find(u32(slot))] += 1
+  expected[slot] += 1
+  expect other.all() == expected
+  expect other != weights and weights != other
+}
