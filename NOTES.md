@@ -17,6 +17,7 @@ None.
 9. The dial asks for more room exactly when the terminal is narrower than 80 columns or shorter than
    24 rows.
 10. Resizing never changes a rider's results, the chosen size, or whether the replay is paused.
+11. Two tables that differ in any weight never compare as equal.
 
 ## Other rules
 - The table starts at 65,536 slots (256 KiB), and `--slots` is refused above 1,048,576 (4 MiB).

@@ -64,6 +64,7 @@ These hold for every size of table, every seed and any length of training, in ea
 - Starting a ride, planning a step and taking it leave every weight as it was. In a new or restarted
   table, every weight is 0.
 - An action's value is the sum of the weights in its eight slots, in training and in test rides.
+- Two tables that differ in size or in any weight never compare as equal.
 
 **The rider** (training.stet, journey.stet, ride.stet)
 - A new or restarted rider has every weight at 0 and no steps done. Training never restarts its table.

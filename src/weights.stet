@@ -89,6 +89,9 @@ pub type Weights {
 // This compares all that's stored. Only proofs have the ride.
 pub Weights is Equal {
   fn equals(self, other: Weights) -> Bool {
+    // Two tables that differ in any weight are never equal.
+    claim if result { @has_weights_of(other) }
+
     @places == other.places
       and @words == other.words
       and @recent == other.recent
