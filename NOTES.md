@@ -18,6 +18,11 @@ None.
    24 rows.
 10. Resizing never changes a rider's results, the chosen size, or whether the replay is paused.
 11. Two tables that differ in any weight never compare as equal.
+12. In the collision-free table no two pairs ever share a weight, and every rule about slots and
+    updates holds there too.
+13. The size called enough meets the goal, and so does every larger size shown.
+14. Each hashed rider of `enough` gets exactly the results that `sweep` gives for its size, steps and
+    seed, whatever the number of riders or cores.
 
 ## Other rules
 - The table starts at 65,536 slots (256 KiB), and `--slots` is refused above 1,048,576 (4 MiB).
@@ -38,4 +43,10 @@ None.
 - Percentages are rounded down, so 100% means all.
 - In the bar of slots, each kind is within a column of its share, and a rarer kind never gets more
   room than a commoner one. So a kind that's rare enough gets none.
+- `enough` uses all cores, and its memory doesn't grow by a table for every rider. If a table has
+  fewer riders than there are cores, the next sizes are trained ahead. Those that the search doesn't
+  reach are never shown or counted.
+- `--riders`, `--goal` and `--csv` may come before or after `enough`, like the other options. Giving
+  one to the dial or `sweep` is a bad option, even with its default value.
+- `enough` prints nothing until its search is over, and exits with 0 for either verdict.
 - The exit code is 2 for a bad option, 1 if the dial has no terminal, and 130 after Ctrl-C.
