@@ -34,7 +34,7 @@ pub fn Census.crowding(self, places: Directory) -> Crowding {
   shared_slots = loads.count(load => load > 1)
   Crowding {
     pairs: loads.sum(load => Int(load)),
-    empty_slots: places.slot_count - private_slots - shared_slots,
+    empty_slots: places.slot_count() - private_slots - shared_slots,
     private_slots,
     shared_slots,
     worst: loads.max() else panic("there's a load for no_cell"),

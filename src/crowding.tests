@@ -2,7 +2,7 @@ import ./unicycle { Pedal, Unicycle }
 
 // The crowding in a table that has cells for the tiles of the pairs that were tried.
 fn Census.crowding_in(self, slot_count: tiles.SlotCount) -> Crowding {
-  var places = Directory.new(slot_count)
+  var places = Directory.new(:hashed(slot_count))
   for pair, is_tried in @is_tried {
     if is_tried { places.add_tiles([tiles.Tile(pair - pair % 3); 8]) }
   }
@@ -38,7 +38,7 @@ test "it counts the slots that the rider really uses" (
   for (state, pedal) in tries {
     active = tiles.active_tiles(state)
     record_step(edit census, active, pedal)
-    for grid, slot in tiles.slots_of(active, pedal, slot_count) {
+    for grid, slot in tiles.slots_of(active, pedal, :hashed(slot_count)) {
       occupants.get_or_insert(slot, Set()).add((active[grid], pedal))
     }
   }

@@ -18,7 +18,8 @@ pub type Dial {
 
 pub fn Dial.new(settings: Settings) -> Dial {
   Dial {
-    notches: experiment.halvings(settings.slot_count).map(slot_count => Notch { slot_count }),
+    notches: experiment.halvings(settings.mapping.slot_count())
+      .map(slot_count => Notch { slot_count }),
     trainer: Trainer.new(settings),
   }
 }
@@ -39,7 +40,7 @@ pub fn Dial.grow(edit self) {
 // would only repeat it.
 fn Dial.turn_to(edit self, position: Size) {
   @position = position
-  @trainer.restart(@notch().slot_count)
+  @trainer.restart(:hashed(@notch().slot_count))
   @is_paused = false
   @rewind()
 }

@@ -1,4 +1,4 @@
-const settings = Settings { slot_count: 20, steps: 300, seed: 5 }
+const settings = Settings { mapping: :hashed(20), steps: 300, seed: 5 }
 
 type Action = shrink | grow | train(u8) | finish_training | play
 
@@ -29,7 +29,7 @@ test "however the dial is turned, each size has the outcome that it has by itsel
 
   for notch in dial.notches {
     if notch.outcome is some(outcome) {
-      expect outcome == experiment.run(Settings { ..settings, slot_count: notch.slot_count })
+      expect outcome == experiment.run(Settings { ..settings, mapping: :hashed(notch.slot_count) })
     }
   }
 }

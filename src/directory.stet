@@ -3,7 +3,7 @@
 // A rider reaches only some 30,000 pairs, so nearly all of a large table stays at 0. A slot is
 // therefore only stored once a pair has reached it, in the next free cell. That keeps the slots
 // that are used together close in memory. Pairs share a cell exactly when they share a slot.
-import ./tiles { Pair, SlotCount, Tile, Tiles }
+import ./tiles { Mapping, Pair, SlotCount, Tile, Tiles }
 
 // A cell is known by where its words start. Each pair needs at most one, and the first is no_cell.
 pub const words_per_cell = 2
@@ -26,7 +26,7 @@ const chain_count = tiles.max_slots / 256
 const link_room = 3 * tiles.pair_count
 
 pub type Directory {
-  pub readonly slot_count: SlotCount,
+  pub readonly mapping: Mapping,
   pub readonly last_cell: Cell = no_cell,
   cell_by_pair: List<Cell>,
   chains: List<Cell>,
@@ -38,16 +38,16 @@ pub type Directory {
   claim every number in 1..=number_of(@last_cell) {
     @links[number] / 256 < number * words_per_cell and @is_in_use(@links[number] / 256)
   }
-  claim every slot in 0..@slot_count { @is_in_use(@cell_for(slot)) }
+  claim every slot in 0..@slot_count() { @is_in_use(@cell_for(slot)) }
   // No two slots have the same cell.
-  claim every slot in 0..@slot_count {
-    every other in 0..@slot_count {
+  claim every slot in 0..@slot_count() {
+    every other in 0..@slot_count() {
       if @cell_for(slot) == @cell_for(other) { slot == other or @cell_for(slot) == no_cell }
     }
   }
-  // What's remembered for a pair is the cell of the slot that it's hashed to.
+  // What's remembered for a pair is the cell of its slot.
   claim every pair, cell in @cell_by_pair {
-    cell == no_cell or cell == @cell_for(tiles.slot_of(pair, @slot_count))
+    cell == no_cell or cell == @cell_for(tiles.slot_of(pair, @mapping))
   }
   // A tile's pairs get their cells together.
   claim every pair, cell in @cell_by_pair {
@@ -71,9 +71,9 @@ pub spec fn Directory.has_tiles(self, active: Tiles) -> Bool {
 
 // Whether every slot and every pair that had a cell still has the same one.
 pub spec fn Directory.keeps_cells_of(self, earlier: Directory) -> Bool {
-  @slot_count == earlier.slot_count
+  @mapping == earlier.mapping
     and @last_cell >= earlier.last_cell
-    and (every slot in 0..@slot_count {
+    and (every slot in 0..@slot_count() {
       @cell_for(slot) == earlier.cell_for(slot)
         or (earlier.cell_for(slot) == no_cell and @cell_for(slot) > earlier.last_cell)
     })
@@ -87,37 +87,47 @@ pub proof fn cells_are_shared_as_slots_are(places: Directory, a: Pair, b: Pair) 
   require places.cell_of(a) != no_cell, places.cell_of(b) != no_cell
 
   claim (places.cell_of(a) == places.cell_of(b))
-    == (tiles.slot_of(a, places.slot_count) == tiles.slot_of(b, places.slot_count))
+    == (tiles.slot_of(a, places.mapping) == tiles.slot_of(b, places.mapping))
 }
 
-pub fn Directory.new(slot_count: SlotCount) -> Directory {
-  claim result.slot_count == slot_count and result.last_cell == no_cell
+// In the collision-free table, no two pairs have the same slot, or the same place in memory.
+pub proof fn collision_free_pairs_share_nothing(places: Directory, a: Pair, b: Pair) {
+  require places.mapping == :collision_free, a != b
+
+  claim tiles.slot_of(a, places.mapping) != tiles.slot_of(b, places.mapping)
+  claim places.cell_of(a) != places.cell_of(b) or places.cell_of(a) == no_cell
+}
+
+pub fn Directory.new(mapping: Mapping) -> Directory {
+  claim result.mapping == mapping and result.last_cell == no_cell
 
   Directory {
-    slot_count,
+    mapping,
     cell_by_pair: List.filled(tiles.pair_count, no_cell),
     chains: List.filled(chain_count, no_cell),
     links: List.filled(link_room, u32(0)),
   }
 }
 
-// Empties the directory, for a table of another size.
-pub fn Directory.restart(edit self, slot_count: SlotCount) {
-  claim @slot_count == slot_count and @last_cell == no_cell
+// Empties the directory, for another table.
+pub fn Directory.restart(edit self, mapping: Mapping) {
+  claim @mapping == mapping and @last_cell == no_cell
 
-  @slot_count = slot_count
+  @mapping = mapping
   if @last_cell == no_cell { return }
   @last_cell = no_cell
   @cell_by_pair.fill(no_cell)
   @chains.fill(no_cell)
 }
 
+pub inline fn Directory.slot_count(self) -> SlotCount { @mapping.slot_count() }
+
 // This is no_cell until the pair's tile has been added.
 pub inline fn Directory.cell_of(self, pair: Pair) -> Cell { @cell_by_pair[pair] }
 
 // This is no_cell until the slot has been added.
 pub fn Directory.find(self, slot: u32) -> Cell {
-  proved require slot < @slot_count
+  proved require slot < @slot_count()
   claim result == @cell_for(slot)
   claim terminates
 
@@ -137,7 +147,7 @@ pub fn Directory.find(self, slot: u32) -> Cell {
 
 // Returns the slot's cell, which is a new one unless it has one already.
 fn Directory.add_slot(edit self, slot: u32) -> Cell {
-  proved require slot < @slot_count
+  proved require slot < @slot_count()
   claim result == @cell_for(slot) and result != no_cell
   claim @keeps_cells_of(old self) and @cell_by_pair == old @cell_by_pair
 
@@ -148,7 +158,7 @@ fn Directory.add_slot(edit self, slot: u32) -> Cell {
   @links[number_of(@last_cell)] = @chains[slot % chain_count] * 256 + slot / chain_count
   @chains[slot % chain_count] = @last_cell
 
-  prove every other in 0..@slot_count {
+  prove every other in 0..@slot_count() {
     @cell_for(other) == if other == slot { @last_cell } else { (old self).cell_for(other) }
   } by {
     number = number_of(@last_cell)
@@ -174,11 +184,10 @@ fn Directory.add_tile(edit self, tile: Tile) {
   var cells = [no_cell; tiles.pedal_count]
   for k in 0..tiles.pedal_count {
     invariant every done in 0..k {
-      cells[done] != no_cell
-        and cells[done] == @cell_for(tiles.slot_of(Int(tile) + done, @slot_count))
+      cells[done] != no_cell and cells[done] == @cell_for(tiles.slot_of(Int(tile) + done, @mapping))
     }
 
-    cells[k] = @add_slot(tiles.slot_of(Int(tile) + k, @slot_count))
+    cells[k] = @add_slot(tiles.slot_of(Int(tile) + k, @mapping))
   }
 
   for k, cell in cells { @cell_by_pair[Int(tile) + k] = cell }

@@ -1,8 +1,5 @@
-test "pairs share a cell exactly when they share a slot" (
-  slot_count: SlotCount,
-  picks: List<Tiles>,
-) {
-  var places = Directory.new(slot_count), cells = Map<u32, Cell>()
+test "pairs share a cell exactly when they share a slot" (mapping: Mapping, picks: List<Tiles>) {
+  var places = Directory.new(mapping), cells = Map<u32, Cell>()
   for active in picks {
     places.add_tiles(active)
     for tile in active {
@@ -14,16 +11,17 @@ test "pairs share a cell exactly when they share a slot" (
 }
 
 test "there's room for every pair, in a table of any size" {
-  var places = Directory.new(each(1, 4097, tiles.max_slots)), cells = Map<u32, Cell>()
+  mapping: Mapping = each(:hashed(1), :hashed(4097), :hashed(tiles.max_slots), :collision_free)
+  var places = Directory.new(mapping), cells = Map<u32, Cell>()
   add_every_tile(edit places)
   for pair in 0..tiles.pair_count { expect_own_cell(places, Pair(pair), edit cells) }
   expect Set.of(cells.values()).size == cells.size
 }
 
 test "a restarted directory has room for every pair again, and forgets the old slots" {
-  var places = Directory.new(tiles.max_slots), cells = Map<u32, Cell>()
+  var places = Directory.new(:hashed(tiles.max_slots)), cells = Map<u32, Cell>()
   add_every_tile(edit places)
-  places.restart(tiles.max_slots - 1)
+  places.restart(:hashed(tiles.max_slots - 1))
   add_every_tile(edit places)
   for pair in 0..tiles.pair_count { expect_own_cell(places, Pair(pair), edit cells) }
   expect number_of(places.last_cell) == cells.size
@@ -34,7 +32,7 @@ fn add_every_tile(edit places: Directory) {
 }
 
 fn expect_own_cell(places: Directory, pair: Pair, edit cells: Map<u32, Cell>) {
-  slot = tiles.slot_of(pair, places.slot_count)
+  slot = tiles.slot_of(pair, places.mapping)
   cell = places.cell_of(pair)
   expect cell != no_cell and cell == places.find(slot) and cell == cells.get_or_insert(slot, cell)
 }

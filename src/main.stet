@@ -58,7 +58,7 @@ fn run_sweep(settings: Settings) -> u8 {
 
 fn main() -> u8 {
   options = cli.read<Options>("unicyclist") catch e { return cli.report(e) }
-  settings = Settings { slot_count: options.slots, steps: options.steps, seed: options.seed }
+  settings = Settings { mapping: :hashed(options.slots), steps: options.steps, seed: options.seed }
   match options.command else :dial {
     :dial => run_dial(settings)
     :sweep => run_sweep(settings)

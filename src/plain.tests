@@ -3,7 +3,7 @@
 import random { Rng }
 import ./crowding { Crowding }
 import ./ride { Frame }
-import ./tiles
+import ./tiles { Mapping }
 import ./training { Settings }
 import ./unicycle { Lurch, Pedal, Unicycle }
 
@@ -41,9 +41,11 @@ fn pairs_of(active: [u32], pedal: Pedal) -> List<u32> {
 
 // Sarsa(λ) as a textbook has it, with a list of the whole ride and a plain list of weights. It
 // draws its random numbers in the same order as the trainer.
-pub data Learner { values: List<Int>, tried: Set<u32>, rng: Rng }
+pub data Learner { mapping: Mapping, values: List<Int>, tried: Set<u32>, rng: Rng }
 
-fn Learner.slot(self, pair: u32) -> u32 { tiles.slot_of(Int(pair), @values.size) }
+fn Learner.slot(self, pair: u32) -> u32 {
+  if @mapping is :collision_free { pair } else { tiles.slot_of(Int(pair), :hashed(@values.size)) }
+}
 
 fn Learner.value(self, pairs: [u32]) -> Int { pairs.sum(pair => @values[@slot(pair)]) }
 
@@ -70,7 +72,8 @@ fn Learner.update(edit self, history: [List<u32>], change: Int) {
 
 pub fn train(settings: Settings) -> Learner {
   var learner = Learner {
-    values: List.filled(settings.slot_count, 0),
+    mapping: settings.mapping,
+    values: List.filled(if settings.mapping is :hashed(size) { size } else { 98_304 }, 0),
     tried: Set(),
     rng: random.new(settings.seed),
   }

@@ -10,13 +10,13 @@ fn reward(edit learned: Weights, active: Tiles, pedal: Pedal, change: i32) {
 }
 
 test "a rider that knows nothing coasts" (state: Unicycle) {
-  expect best(Weights.new(100).values(tiles.active_tiles(state))).pedal == :coast
+  expect best(Weights.new(:hashed(100)).values(tiles.active_tiles(state))).pedal == :coast
 }
 
 test "the action with the highest value is chosen" {
   pedal = each(Pedal.all)
   active = tiles.active_tiles(Unicycle {})
-  var learned = Weights.new(65_536)
+  var learned = Weights.new(:hashed(65_536))
   for other in Pedal.all {
     reward(edit learned, active, other, if other == pedal { -1 } else { -2 })
   }

@@ -1,7 +1,7 @@
 import ./training { Settings, Trainer }
 import ./weights { Weights }
 
-fn untrained_ride(seed: u64) -> Ride { Ride.record(Weights.new(1), seed, 0) }
+fn untrained_ride(seed: u64) -> Ride { Ride.record(Weights.new(:hashed(1)), seed, 0) }
 
 fn stage_text(shown: Ride, tick: Size) -> Text {
   var frame = Frame.new((48, 12))
@@ -24,7 +24,7 @@ test "a rider that topples starts upright and ends on the floor" {
 
 test "a trained rider may last the minute or leave the stage, and each has its own ending" {
   set_time_limit(120s)
-  var trainer = Trainer.new(Settings { slot_count: 16_384, steps: 300_000, seed: 1 })
+  var trainer = Trainer.new(Settings { mapping: :hashed(16_384), steps: 300_000, seed: 1 })
   trainer.train(300_000)
   rides = List.filled_by(100, number => Ride.record(trainer.learned, 1, number))
 

@@ -1,18 +1,18 @@
 test "an untrained ride ends at its first fall" (seed: u64, number: u8) {
-  ride = Ride.record(Weights.new(16), seed, number)
+  ride = Ride.record(Weights.new(:hashed(16)), seed, number)
   expect ride.fall() == :toppled and ride.seconds() < 10.0
   expect ride.frames.count(frame => frame.state.fall() is not none) == 1
 }
 
 test "a ride depends on its seed and its number" {
-  untrained = Weights.new(16)
+  untrained = Weights.new(:hashed(16))
   expect Ride.record(untrained, 1, 0) == Ride.record(untrained, 1, 0)
   expect Ride.record(untrained, 1, 0) != Ride.record(untrained, 2, 0)
   expect Ride.record(untrained, 1, 0) != Ride.record(untrained, 1, 1)
 }
 
 test "a score has the mean and the median of a hundred rides" {
-  untrained = Weights.new(16)
+  untrained = Weights.new(:hashed(16))
   lengths = List.filled_by(100, number => Ride.record(untrained, 7, number).frames.size)
   result = score(untrained, 7)
   expect (result.mean_seconds - F64(lengths.sum()) * 0.05 / 100.0).abs() < 1e-9

@@ -28,7 +28,7 @@ pub type Schedule {
 pub fn Schedule.new(settings: Settings, core_count: Size, short_turn: Size) -> Schedule {
   require short_turn > 0
 
-  sizes = experiment.halvings(settings.slot_count)
+  sizes = experiment.halvings(settings.mapping.slot_count())
   trainer_count = min(core_count + 1, sizes.size)
   Schedule {
     sizes,
@@ -49,7 +49,7 @@ fn Schedule.start_rider(edit self) -> Rider {
   // The table with one slot is the slowest, so it goes first, and then the others in order.
   index = (@started - 1).floor_mod(@sizes.size)
   var trainer = @spare_trainers.pop() else panic("a rider only starts if there's a spare trainer")
-  trainer.restart(@sizes[index])
+  trainer.restart(:hashed(@sizes[index]))
   is_among_last = @sizes.size - @started <= @trainer_count
   steps_per_turn = if is_among_last { @short_turn } else { trainer.settings.steps }
   @started += 1

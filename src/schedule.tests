@@ -8,7 +8,7 @@ test "however the turns overlap, each size has the outcome that it has by itself
   core_count: CoreCount,
   picks: Picks,
 ) {
-  settings = Settings { slot_count: 20, steps: 100, seed: 3 }
+  settings = Settings { mapping: :hashed(20), steps: 100, seed: 3 }
   var schedule = Schedule.new(settings, core_count, 30), riding = List<Rider>(), turns = 0
   loop {
     while riding.size < core_count { riding.push(schedule.next_turn() else break) }
@@ -22,11 +22,12 @@ test "however the turns overlap, each size has the outcome that it has by itself
   expect schedule.spare_trainers.size <= core_count + 1
   expect schedule.into_outcomes()
     == experiment.halvings(20)
-      .map(slot_count => experiment.run(Settings { ..settings, slot_count }))
+      .map(slot_count => experiment.run(Settings { ..settings, mapping: :hashed(slot_count) }))
 }
 
 test "five riders on four cores take about a quarter longer than four, and not twice as long" {
-  var schedule = Schedule.new(Settings { slot_count: 16, steps: 80, seed: 1 }, 4, 10), rounds = 0
+  var schedule = Schedule.new(Settings { mapping: :hashed(16), steps: 80, seed: 1 }, 4, 10)
+  var rounds = 0
   while schedule.outcomes.has(none) {
     var riding = List<Rider>()
     for _ in 0..4 { riding.push(schedule.next_turn() else break) }

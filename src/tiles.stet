@@ -21,6 +21,17 @@ const covered_speed = 4.0
 pub const max_slots = 1 << 20
 pub type SlotCount = Int where 1 <= it <= max_slots
 
+// How pairs get their slots. The collision-free table is the yardstick for the hashed ones, and has
+// a slot for every possible pair.
+pub type Mapping = hashed(SlotCount) | collision_free
+
+pub inline fn Mapping.slot_count(self) -> SlotCount {
+  match self {
+    :hashed(slot_count) => slot_count
+    :collision_free => pair_count
+  }
+}
+
 // Each pair has its own number. A tile's pairs are numbered together, and it's known by its first.
 pub type Pair = Int where 0 <= it < pair_count
 pub type Tile = u32 where it <= pair_count - pedal_count and it % pedal_count == 0
@@ -103,20 +114,27 @@ pub proof fn no_two_pairs_have_one_number(a: Tile, a_pedal: Pedal, b: Tile, b_pe
   claim (pair_of(a, a_pedal) == pair_of(b, b_pedal)) == (a == b and a_pedal == b_pedal)
 }
 
-pub inline fn slots_of(tiles: Tiles, pedal: Pedal, slot_count: SlotCount) -> Slots uses nothing {
-  claim every slot in result { slot < slot_count }
-  claim every grid, slot in result { slot == slot_of(pair_of(tiles[grid], pedal), slot_count) }
+pub inline fn slots_of(tiles: Tiles, pedal: Pedal, mapping: Mapping) -> Slots uses nothing {
+  claim every slot in result { slot < mapping.slot_count() }
+  claim every grid, slot in result { slot == slot_of(pair_of(tiles[grid], pedal), mapping) }
 
   var slots = [u32(0); grid_count]
-  for grid in 0..grid_count {
-    slots[grid] = slot_of(pair_of(tiles[grid], pedal), slot_count)
-  }
+  for grid in 0..grid_count { slots[grid] = slot_of(pair_of(tiles[grid], pedal), mapping) }
 
   slots
 }
 
+pub inline fn slot_of(pair: Pair, mapping: Mapping) -> u32 uses nothing {
+  claim result < mapping.slot_count()
+
+  match mapping {
+    :hashed(slot_count) => hashed_slot(pair, slot_count)
+    :collision_free => u32(pair)
+  }
+}
+
 // Takes the hash as a fraction of the table. That works for any size, and needs no division.
-pub inline fn slot_of(pair: Pair, slot_count: SlotCount) -> u32 uses nothing {
+inline fn hashed_slot(pair: Pair, slot_count: SlotCount) -> u32 uses nothing {
   claim result < slot_count
 
   u32((u64(hash(u32(pair))) * u64(slot_count)) >> 32)

@@ -65,14 +65,14 @@ test "near states share most of their tiles, and distant ones share none" {
 test "any state has a tile in each grid, and slots inside the table" (
   state: Unicycle,
   pedal: Pedal,
-  slot_count: SlotCount,
+  mapping: Mapping,
 ) {
   tiles = active_tiles(state)
   for grid, tile in tiles {
     expect tile / 3 / tiles_per_grid == grid and pair_of(tile, pedal) < pair_count
   }
 
-  expect slots_of(tiles, pedal, slot_count).all(slot => slot < slot_count)
+  expect slots_of(tiles, pedal, mapping).all(slot => slot < mapping.slot_count())
 }
 
 test "a measurement that isn't finite is in an outermost tile" {
@@ -91,14 +91,20 @@ test "no two pairs of a tile and an action have the same number" {
 
 // These were worked out separately, in Python.
 test "a state and an action always select the same slots" {
-  expect slots_of(active_tiles(Unicycle {}), :forward, 1000)
+  expect slots_of(active_tiles(Unicycle {}), :forward, :hashed(1000))
     == [315, 970, 859, 286, 379, 385, 864, 3]
 }
 
 test "the hash spreads the pairs evenly, whether or not the size is a power of two" {
   slot_count: SlotCount = each(1, 3, 64, 100)
   var loads = List.filled(slot_count, 0)
-  for pair in 0..pair_count { loads[slot_of(pair, slot_count)] += 1 }
+  for pair in 0..pair_count { loads[slot_of(pair, :hashed(slot_count))] += 1 }
   fair = pair_count / slot_count
   expect loads.all(load => (load - fair).abs() <= 4 * fair.isqrt())
+}
+
+test "the collision-free table has 98,304 slots, with one pair in each" {
+  var loads = List.filled(Mapping.collision_free.slot_count(), 0)
+  for pair in 0..pair_count { loads[slot_of(pair, :collision_free)] += 1 }
+  expect loads.size == 98_304 and loads.all(load => load == 1)
 }

@@ -7,7 +7,7 @@ import ./luck { Odds }
 import ./outlook { Outlook }
 import ./policy { Choice }
 import ./ride
-import ./tiles { SlotCount, Tiles }
+import ./tiles { Mapping, Tiles }
 import ./unicycle { Lurch, Pedal, Unicycle }
 import ./weights { Values, Weights }
 
@@ -24,7 +24,7 @@ const first_learning_rate = 0.2
 // How often the rider tries an action at random.
 const exploration = Odds.of(0.03)
 
-pub data Settings { slot_count: SlotCount, steps: Size, seed: u64 }
+pub data Settings { mapping: Mapping, steps: Size, seed: u64 }
 
 // A moment in a practice ride: the tiles that are active, and where each action would lead.
 type Stance { active: Tiles = [0; tiles.grid_count], outlook: Outlook = Outlook.new() }
@@ -53,7 +53,7 @@ pub type Trainer {
   practice: Practice,
   census: Census,
 }
-  claim @steps_done <= @settings.steps and @learned.slot_count() == @settings.slot_count
+  claim @steps_done <= @settings.steps and @learned.mapping() == @settings.mapping
   // During a ride, the table has all of that ride's steps and no others, and the rider is where
   // they led.
   claim if @practice.steps_left > 0 {
@@ -70,7 +70,7 @@ spec fn Trainer.stance(self) -> Stance { @practice.stances[current(@settings.ste
 spec fn Trainer.is_untrained(self) -> Bool {
   @steps_done == 0
     and @practice.steps_left == 0
-    and every slot in 0..@settings.slot_count { @learned.weight(slot) == 0 }
+    and every slot in 0..@settings.mapping.slot_count() { @learned.weight(slot) == 0 }
 }
 
 pub fn Trainer.new(settings: Settings) -> Trainer uses nothing {
@@ -78,7 +78,7 @@ pub fn Trainer.new(settings: Settings) -> Trainer uses nothing {
 
   Trainer {
     settings,
-    learned: Weights.new(settings.slot_count),
+    learned: Weights.new(settings.mapping),
     rng: random.new(settings.seed),
     practice: Practice {},
     census: Census.new(),
@@ -86,11 +86,11 @@ pub fn Trainer.new(settings: Settings) -> Trainer uses nothing {
 }
 
 // Starts on a new rider, in the last one's memory.
-pub fn Trainer.restart(edit self, slot_count: SlotCount) uses nothing {
-  claim @settings == Settings { ..old @settings, slot_count } and @is_untrained()
+pub fn Trainer.restart(edit self, mapping: Mapping) uses nothing {
+  claim @settings == Settings { ..old @settings, mapping } and @is_untrained()
 
-  @settings.slot_count = slot_count
-  @learned.restart(slot_count)
+  @settings.mapping = mapping
+  @learned.restart(mapping)
   @steps_done = 0
   @rng = random.new(@settings.seed)
   @practice = Practice {}

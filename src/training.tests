@@ -10,8 +10,8 @@ fn trained(settings: Settings) -> Trainer {
 }
 
 test "practice makes a rider last several times as long" {
-  before = trained(Settings { slot_count: 4096, steps: 0, seed: 1 })
-  after = trained(Settings { slot_count: 4096, steps: 50_000, seed: 1 })
+  before = trained(Settings { mapping: :hashed(4096), steps: 0, seed: 1 })
+  after = trained(Settings { mapping: :hashed(4096), steps: 50_000, seed: 1 })
   expect ride.score(before.learned, 1).mean_seconds < 2.0
   expect ride.score(after.learned, 1).mean_seconds > 5.0
 }
@@ -22,7 +22,7 @@ test "the same settings give the same rider, however the training is divided up"
   seed: u64,
   slices: List<u8>,
 ) {
-  settings = Settings { slot_count, steps, seed }
+  settings = Settings { mapping: :hashed(slot_count), steps, seed }
   var sliced = Trainer.new(settings)
   for slice in slices { sliced.train(slice) }
   expect sliced.steps_done == min(slices.sum(slice => Int(slice)), steps)
@@ -33,7 +33,7 @@ test "the same settings give the same rider, however the training is divided up"
 // A ride's last step draws no lurch for the next one, and short runs never get that far.
 test "that holds when training pauses just before, at or after the end of a full minute" {
   set_time_limit(120s)
-  settings = Settings { slot_count: 16_384, steps: 300_000, seed: 1 }
+  settings = Settings { mapping: :hashed(16_384), steps: 300_000, seed: 1 }
   var stepped = Trainer.new(settings), full_rides = 0
   while not stepped.is_done() {
     if stepped.practice.steps_left == 1 { full_rides += 1 }
@@ -49,14 +49,28 @@ test "a restarted trainer keeps nothing of the last rider" (
   steps_before: FewSteps,
   seed: u64,
 ) {
-  var reused = Trainer.new(Settings { slot_count: first, steps: 300, seed })
+  var reused = Trainer.new(Settings { mapping: :hashed(first), steps: 300, seed })
   reused.train(steps_before)
-  reused.restart(second)
+  reused.restart(:hashed(second))
   reused.train(300)
 
-  fresh = trained(Settings { slot_count: second, steps: 300, seed })
+  fresh = trained(Settings { mapping: :hashed(second), steps: 300, seed })
   expect reused.is_done() and reused.crowding() == fresh.crowding()
   for slot in 0..second {
+    expect reused.learned.at(u32(slot)) == fresh.learned.at(u32(slot))
+  }
+}
+
+test "that holds between the collision-free table and a hashed one of the same size" {
+  mappings: List<Mapping> = [:collision_free, :hashed(98_304)]
+  first = each(0, 1)
+  var reused = trained(Settings { mapping: mappings[first], steps: 2000, seed: 1 })
+  reused.restart(mappings[1 - first])
+  reused.train(2000)
+
+  fresh = trained(Settings { mapping: mappings[1 - first], steps: 2000, seed: 1 })
+  expect reused.crowding() == fresh.crowding()
+  for slot in 0..98_304 {
     expect reused.learned.at(u32(slot)) == fresh.learned.at(u32(slot))
   }
 }
@@ -75,13 +89,13 @@ test correction {
 }
 
 test "only the pairs that were tried in training count as crowding" {
-  expect trained(Settings { slot_count: 64, steps: 0, seed: 1 }).crowding().pairs == 0
-  expect trained(Settings { slot_count: 64, steps: 1, seed: 1 }).crowding().pairs == 8
+  expect trained(Settings { mapping: :hashed(64), steps: 0, seed: 1 }).crowding().pairs == 0
+  expect trained(Settings { mapping: :hashed(64), steps: 1, seed: 1 }).crowding().pairs == 8
 }
 
 test "another seed gives another rider" {
-  expect trained(Settings { slot_count: 64, steps: 200, seed: 1 }).learned
-    != trained(Settings { slot_count: 64, steps: 200, seed: 2 }).learned
+  expect trained(Settings { mapping: :hashed(64), steps: 200, seed: 1 }).learned
+    != trained(Settings { mapping: :hashed(64), steps: 200, seed: 2 }).learned
 }
 
 // Compares every weight, and then all that's measured of the rider.
@@ -97,18 +111,22 @@ fn expect_plain_rider(settings: Settings) {
 }
 
 test "training agrees with a textbook learner" (slot_count: FewSlots, steps: FewSteps, seed: u64) {
-  expect_plain_rider(Settings { slot_count, steps, seed })
+  expect_plain_rider(Settings { mapping: :hashed(slot_count), steps, seed })
 }
 
 test "it agrees in the smallest tables, even with one slot, where learning diverges" {
-  expect_plain_rider(Settings { slot_count: each(1, 2, 3), steps: 5000, seed: 1 })
+  expect_plain_rider(Settings { mapping: :hashed(each(1, 2, 3)), steps: 5000, seed: 1 })
 }
 
 test "it agrees once the rider is good enough to be stopped after a minute" {
   set_time_limit(120s)
-  expect_plain_rider(Settings { slot_count: 16_384, steps: 300_000, seed: 1 })
+  expect_plain_rider(Settings { mapping: :hashed(16_384), steps: 300_000, seed: 1 })
 }
 
 test "it agrees in the largest table, and in one whose size is odd" {
-  expect_plain_rider(Settings { slot_count: each(1_048_576, 99_999), steps: 5000, seed: 2 })
+  expect_plain_rider(Settings { mapping: :hashed(each(1_048_576, 99_999)), steps: 5000, seed: 2 })
+}
+
+test "it agrees in the collision-free table" {
+  expect_plain_rider(Settings { mapping: :collision_free, steps: 20_000, seed: 2 })
 }

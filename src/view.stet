@@ -86,7 +86,7 @@ fn training_panel(state: Dial) {
   trainer = state.trainer
   ui.panel("Training a new rider", height: :fill, padding: (2, 0), () => {
     ui.spacer()
-    ui.label(table_name(trainer.settings.slot_count))
+    ui.label(table_name(trainer.learned.slot_count()))
     ui.progress_bar(trainer.steps_done, trainer.settings.steps)
     ui.label("{trainer.steps_done.with_commas()} steps", style: dim)
     ui.spacer()

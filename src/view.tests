@@ -23,7 +23,7 @@ fn Screen.after(edit self, keys: Str, ticks: Int) -> Text {
   @text()
 }
 
-const quick = Settings { slot_count: 64, steps: 200, seed: 1 }
+const quick = Settings { mapping: :hashed(64), steps: 200, seed: 1 }
 
 test "it trains, and then shows the balancing time, the crowding and the replay" {
   var screen = Screen.new(quick)
@@ -58,7 +58,7 @@ test "p pauses the replay, and r starts it again" {
 }
 
 test "the chosen size stays in sight on a short screen" {
-  var screen = Screen.new(Settings { slot_count: 65_536, steps: 0, seed: 1 }, (80, 10))
+  var screen = Screen.new(Settings { mapping: :hashed(65_536), steps: 0, seed: 1 }, (80, 10))
   expect screen.text().contains(">   65,536")
   expect screen.after(down.repeat(30), 0).contains(">        1")
 }
@@ -116,7 +116,7 @@ test "the screen can be any size" (columns: Side, rows: Side) {
   screen.expect_top_line(columns, rows)
 }
 
-const usual = Settings { slot_count: 65_536, steps: 2_000_000, seed: 1 }
+const usual = Settings { mapping: :hashed(65_536), steps: 2_000_000, seed: 1 }
 
 fn top_line_at(columns: Int, rows: Int, seed: u64 = 1) -> Text {
   var screen = Screen.new(Settings { ..usual, seed }, (columns, rows))

@@ -8,7 +8,7 @@ pub spec fn Weights.weight(self, slot: Int) -> Int {
 }
 
 pub spec fn Weights.has_weights_of(self, other: Weights) -> Bool {
-  @slot_count() == other.slot_count()
+  @mapping() == other.mapping()
     and every slot in 0..@slot_count() { @weight(slot) == other.weight(slot) }
 }
 
@@ -16,7 +16,7 @@ pub spec fn Weights.has_weights_of(self, other: Weights) -> Bool {
 pub spec fn Weights.value_of(self, active: Tiles, pedal: Pedal) -> Int {
   opaque
 
-  sum_of_eight(grid => @weight(tiles.slots_of(active, pedal, @slot_count())[grid]))
+  sum_of_eight(grid => @weight(tiles.slots_of(active, pedal, @mapping())[grid]))
 }
 
 pub spec fn Weights.has_values(self, active: Tiles, values: Values) -> Bool {
@@ -48,7 +48,7 @@ pub spec fn Weights.tiles_in(self, slot: Int, age: Int) -> Int {
   claim result >= 0
 
   step = @ride.get(age) else return 0
-  tiles.slots_of(step.active, step.pedal, @slot_count()).count(other => other == slot)
+  tiles.slots_of(step.active, step.pedal, @mapping()).count(other => other == slot)
 }
 
 spec fn within_range(total: Int) -> Int { min(max(total, i32.min_value()), i32.max_value()) }

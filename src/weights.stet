@@ -12,7 +12,7 @@
 part weight_terms, proofs/counts, proofs/values, proofs/updates
 
 import ./directory { Cell, Cells, Directory, no_cell, words_per_cell }
-import ./tiles { Pair, SlotCount, Tiles }
+import ./tiles { Mapping, Pair, SlotCount, Tiles }
 import ./trail { Age, Earnings, Seat, Trail }
 import ./unicycle { Pedal }
 
@@ -99,32 +99,34 @@ pub Weights is Equal {
   }
 }
 
-pub fn Weights.new(slot_count: SlotCount) -> Weights {
-  claim result.slot_count() == slot_count
-  claim every slot in 0..slot_count { result.weight(slot) == 0 }
+pub fn Weights.new(mapping: Mapping) -> Weights {
+  claim result.mapping() == mapping
+  claim every slot in 0..mapping.slot_count() { result.weight(slot) == 0 }
 
   var words = List.filled(directory.max_words, u64(0))
   words[..words_per_cell].copy_from(no_cell_words)
-  Weights { places: Directory.new(slot_count), words }
+  Weights { places: Directory.new(mapping), words }
 }
 
 // Makes this the same as a new table. Most of a table's memory is never written, and so costs
 // nothing, but a new table in the memory of a dropped one would have to clear all of it.
-pub fn Weights.restart(edit self, slot_count: SlotCount) {
-  claim @slot_count() == slot_count
-  claim every slot in 0..slot_count { @weight(slot) == 0 }
+pub fn Weights.restart(edit self, mapping: Mapping) {
+  claim @mapping() == mapping
+  claim every slot in 0..mapping.slot_count() { @weight(slot) == 0 }
 
   proof spare_cells_are_blank(self)
   @words[..@places.last_cell + words_per_cell].fill(0)
   @words[..words_per_cell].copy_from(no_cell_words)
-  @places.restart(slot_count)
+  @places.restart(mapping)
   @recent = Trail.new()
   @headroom = i32.max_value()
   @ride = proof_only([])
   proof new_trail_has_only_no_cell(@recent)
 }
 
-pub inline fn Weights.slot_count(self) -> SlotCount { @places.slot_count }
+pub inline fn Weights.mapping(self) -> Mapping { @places.mapping }
+
+pub inline fn Weights.slot_count(self) -> SlotCount { @places.slot_count() }
 
 pub fn Weights.at(self, slot: u32) -> Int {
   proved require slot < @slot_count()
@@ -292,7 +294,7 @@ fn Weights.values_from_slots(self, active: Tiles, step_value: Int) -> Values {
 
   var values = [0, 0, 0, step_value]
   for pedal in Pedal.all {
-    for slot in tiles.slots_of(active, pedal, @slot_count()) { values[Int(pedal)] += @at(slot) }
+    for slot in tiles.slots_of(active, pedal, @mapping()) { values[Int(pedal)] += @at(slot) }
   }
 
   values

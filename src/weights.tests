@@ -32,19 +32,19 @@ type FewSlots = Int where 1 <= it <= 20
 // Small changes wait in the trail, and large ones don't.
 type Event = ride(Pedal, [u8; 8]) | update(i32) | nudge(trail.Change) | fall
 
-fn expect_plain_updates(slot_count: SlotCount, steps: [Event]) {
-  var weights = Weights.new(slot_count), active = tiles_from([0; 8])
-  var expected = List.filled(slot_count, 0), history = List<Slots>()
+fn expect_plain_updates(mapping: Mapping, steps: [Event]) {
+  var weights = Weights.new(mapping), active = tiles_from([0; 8])
+  var expected = List.filled(mapping.slot_count(), 0), history = List<Slots>()
   _ = weights.start_ride(active)
   for step in steps {
     match step {
       :ride(pedal, picks) => {
         next = tiles_from(picks)
-        history.push(tiles.slots_of(active, pedal, slot_count))
-        expect weights.values(next)[..3] == plain_values(expected, next)
+        history.push(tiles.slots_of(active, pedal, mapping))
+        expect weights.values(next)[..3] == plain_values(mapping, expected, next)
         values = weights.step(active, pedal, next)
-        expect values[..3] == plain_values(expected, next)
-        expect values[taken] == plain_values(expected, active)[Int(pedal)]
+        expect values[..3] == plain_values(mapping, expected, next)
+        expect values[taken] == plain_values(mapping, expected, active)[Int(pedal)]
         active = next
       }
       :update(change) => {
@@ -56,7 +56,7 @@ fn expect_plain_updates(slot_count: SlotCount, steps: [Event]) {
         expected = plain_update(expected, history, change)
       }
       :fall => {
-        expect weights.start_ride(active)[..3] == plain_values(expected, active)
+        expect weights.start_ride(active)[..3] == plain_values(mapping, expected, active)
         history.clear()
       }
     }
@@ -65,12 +65,29 @@ fn expect_plain_updates(slot_count: SlotCount, steps: [Event]) {
   }
 }
 
-fn plain_values(values: [Int], active: Tiles) -> List<Int> {
-  Pedal.all.map(pedal => tiles.slots_of(active, pedal, values.size).sum(slot => values[slot]))
+fn plain_values(mapping: Mapping, values: [Int], active: Tiles) -> List<Int> {
+  Pedal.all.map(pedal => tiles.slots_of(active, pedal, mapping).sum(slot => values[slot]))
 }
 
 test "updates agree with the slow calculation" (slot_count: FewSlots, steps: List<Event>) {
-  expect_plain_updates(slot_count, steps)
+  expect_plain_updates(:hashed(slot_count), steps)
+}
+
+test "they agree in the collision-free table, up to the end of the range" {
+  first = Event.ride(:coast, [0, 1, 2, 3, 4, 5, 6, 7])
+  second = Event.ride(:forward, [4, 5, 6, 7, 8, 9, 10, 11])
+  largest = Event.update(i32.max_value())
+  expect_plain_updates(:collision_free, [
+    first,
+    second,
+    :nudge(-1000),
+    first,
+    largest,
+    largest,
+    :fall,
+    second,
+    :nudge(-7),
+  ])
 }
 
 test "small changes stop at the end of the range too, and come back from it" {
@@ -80,13 +97,13 @@ test "small changes stop at the end of the range too, and come back from it" {
     steps.extend([:ride(:coast, [0; 8]), :nudge(if at < 300 { change } else { -change })])
   }
 
-  expect_plain_updates(each(1, 1000), steps)
+  expect_plain_updates(:hashed(each(1, 1000)), steps)
 }
 
 test "several updates may follow one step" {
   var steps: List<Event> = [:ride(:coast, [0; 8])]
   steps.grow_by(20, :nudge(trail.max_change))
-  expect_plain_updates(5, steps)
+  expect_plain_updates(:hashed(5), steps)
 }
 
 // A table whose trail has steps in these slots.
@@ -94,13 +111,13 @@ fn after_steps(slot_count: SlotCount, steps: [Slots]) -> Weights {
   path = steps.map(slots => {
     var active = [Tile(0); 8]
     for grid, slot in slots {
-      while tiles.slot_of(Int(active[grid]), slot_count) != slot { active[grid] += 3 }
+      while tiles.slot_of(Int(active[grid]), :hashed(slot_count)) != slot { active[grid] += 3 }
     }
 
     active
   })
 
-  var weights = Weights.new(slot_count)
+  var weights = Weights.new(:hashed(slot_count))
   _ = weights.start_ride(path[0])
   for at, active in path {
     _ = weights.step(active, :coast, path.get(at + 1) else active)

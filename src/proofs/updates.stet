@@ -67,7 +67,7 @@ proof fn slot_is_owed_what_its_cell_is_due(
   slot: Int,
   change: Int,
 ) {
-  require after.ride == before.ride, after.slot_count() == before.slot_count()
+  require after.ride == before.ride, after.mapping() == before.mapping()
   require 0 <= slot < before.slot_count()
 
   spec cell = before.places.cell_for(slot)
@@ -105,7 +105,7 @@ proof fn slot_has_its_cells_tiles(learned: Weights, slot: Int, age: Age) {
   unfold learned.tiles_in(slot, age)
   if age < recent.size {
     step = learned.ride[age]
-    slots = tiles.slots_of(step.active, step.pedal, learned.slot_count())
+    slots = tiles.slots_of(step.active, step.pedal, learned.mapping())
     prove every grid in 0..tiles.grid_count {
       recent.at(age)[grid] != no_cell
         and recent.at(age)[grid] == learned.places.cell_for(slots[grid])
