@@ -40,7 +40,7 @@ pub fn Dial.grow(edit self) {
 // would only repeat it.
 fn Dial.turn_to(edit self, position: Size) {
   @position = position
-  @trainer.restart(:hashed(@notch().slot_count))
+  @trainer.restart(Settings { ..@trainer.settings, mapping: :hashed(@notch().slot_count) })
   @is_paused = false
   @rewind()
 }

@@ -33,19 +33,24 @@ pub fn halvings(largest: SlotCount) -> List<SlotCount> {
   sizes
 }
 
+pub fn sweep(settings: Settings) -> List<Outcome> {
+  sizes = halvings(settings.mapping.slot_count())
+  run_all(sizes.map(size => Settings { ..settings, mapping: :hashed(size) }), assess)
+}
+
 // That's about 15 ms, which is far longer than it takes to move a rider to another core.
 const short_turn = 250_000
 
 // The riders share nothing, so they train on all cores with the same results as on one.
-pub fn sweep(settings: Settings) -> List<Outcome> {
+pub fn run_all<R: Owned>(entries: [Settings], measure: pure fn(Trainer) -> R) -> List<R> {
   core_count = cores.count()
   finished = parallel.work_through(
-    Schedule.new(settings, core_count, short_turn),
+    Schedule<R>.new(entries, core_count, short_turn),
     at_once: core_count,
     next: (edit turns) => turns.next_turn(),
     run: (take waiting) => {
       var rider = waiting
-      rider.take_turn()
+      rider.take_turn(measure)
       rider
     },
     finish: (edit turns, take rider) => turns.end_turn(rider),

@@ -1,70 +1,68 @@
-// Shares out a sweep's riders among the cores, so that they all stay busy to the end.
+// Shares out riders among the cores, so that they all stay busy to the end.
 //
 // Most riders train in one turn, and then leave their memory to the next. If all of them did, the
 // last rider could have one core while the others stood idle. So the last few take short turns, and
 // the one that's furthest behind goes first.
-import ./experiment { Outcome }
-import ./tiles { SlotCount }
 import ./training { Settings, Trainer }
 
-pub type Rider { index: Size, trainer: Trainer, steps_per_turn: Size, outcome: Outcome? = none }
+// An R is what's kept of a rider once it has been trained and measured.
+pub type Rider<R: Owned> { index: Size, trainer: Trainer, steps_per_turn: Size, outcome: R? = none }
 
-pub fn Rider.take_turn(edit self) {
+pub fn Rider.take_turn(edit self, measure: fn(Trainer) -> R) {
   @trainer.train(@steps_per_turn)
-  if @trainer.is_done() { @outcome = experiment.assess(@trainer) }
+  if @trainer.is_done() { @outcome = measure(@trainer) }
 }
 
-pub type Schedule {
-  sizes: List<SlotCount>,
+pub type Schedule<R: Owned> {
+  entries: List<Settings>,
   // How many riders can be under way at once. That's one more than there are cores.
   trainer_count: Size,
   short_turn: Size,
   started: Size = 0,
-  waiting: List<Rider> = [],
+  waiting: List<Rider<R>> = [],
   spare_trainers: List<Trainer>,
-  outcomes: List<Outcome?>,
+  outcomes: List<R?>,
 }
 
-pub fn Schedule.new(settings: Settings, core_count: Size, short_turn: Size) -> Schedule {
+pub fn Schedule.new(entries: [Settings], core_count: Size, short_turn: Size) -> Schedule<R> {
   require short_turn > 0
 
-  sizes = experiment.halvings(settings.mapping.slot_count())
-  trainer_count = min(core_count + 1, sizes.size)
+  trainer_count = min(core_count + 1, entries.size)
   Schedule {
-    sizes,
+    entries,
     trainer_count,
     short_turn,
-    spare_trainers: List.filled_by(trainer_count, _ => Trainer.new(settings)),
-    outcomes: List.filled(sizes.size, none),
+    spare_trainers: List.filled_by(trainer_count, index => Trainer.new(entries[index])),
+    outcomes: List.filled_by(entries.size, _ => none),
   }
 }
 
 // Returns none if every rider has finished, or is taking a turn.
-pub fn Schedule.next_turn(edit self) -> Rider? {
-  if @started < @sizes.size and not @spare_trainers.is_empty() { return @start_rider() }
+pub fn Schedule.next_turn(edit self) -> Rider<R>? {
+  if @started < @entries.size and not @spare_trainers.is_empty() { return @start_rider() }
   @waiting.swap_remove(try @waiting.find_min_by(rider => rider.trainer.steps_done))
 }
 
-fn Schedule.start_rider(edit self) -> Rider {
-  // The table with one slot is the slowest, so it goes first, and then the others in order.
-  index = (@started - 1).floor_mod(@sizes.size)
+fn Schedule.start_rider(edit self) -> Rider<R> {
+  // A sweep's last table has one slot and is the slowest, so it goes first, and then the others.
+  index = (@started - 1).floor_mod(@entries.size)
   var trainer = @spare_trainers.pop() else panic("a rider only starts if there's a spare trainer")
-  trainer.restart(:hashed(@sizes[index]))
-  is_among_last = @sizes.size - @started <= @trainer_count
+  trainer.restart(@entries[index])
+  is_among_last = @entries.size - @started <= @trainer_count
   steps_per_turn = if is_among_last { @short_turn } else { trainer.settings.steps }
   @started += 1
   Rider { index, trainer, steps_per_turn }
 }
 
-pub fn Schedule.end_turn(edit self, take rider: Rider) {
+pub fn Schedule.end_turn(edit self, take rider: Rider<R>) {
   if rider.outcome is none { return @waiting.push(rider) }
   @outcomes[rider.index] = take rider.outcome
   @spare_trainers.push(take rider.trainer)
 }
 
-// The largest table's is first.
-pub fn Schedule.into_outcomes(take self) -> List<Outcome> {
-  var outcomes = List<Outcome>()
+// They're in the order of the entries.
+pub fn Schedule.into_outcomes(take self) -> List<R> {
+  var outcomes = List<R>()
   for outcome in take @outcomes {
     outcomes.push(outcome else panic("every rider has finished"))
   }

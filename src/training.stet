@@ -86,11 +86,11 @@ pub fn Trainer.new(settings: Settings) -> Trainer uses nothing {
 }
 
 // Starts on a new rider, in the last one's memory.
-pub fn Trainer.restart(edit self, mapping: Mapping) uses nothing {
-  claim @settings == Settings { ..old @settings, mapping } and @is_untrained()
+pub fn Trainer.restart(edit self, settings: Settings) uses nothing {
+  claim @settings == settings and @is_untrained()
 
-  @settings.mapping = mapping
-  @learned.restart(mapping)
+  @settings = settings
+  @learned.restart(settings.mapping)
   @steps_done = 0
   @rng = random.new(@settings.seed)
   @practice = Practice {}

@@ -47,11 +47,12 @@ test "a restarted trainer keeps nothing of the last rider" (
   first: FewSlots,
   second: FewSlots,
   steps_before: FewSteps,
+  seed_before: u64,
   seed: u64,
 ) {
-  var reused = Trainer.new(Settings { mapping: :hashed(first), steps: 300, seed })
+  var reused = Trainer.new(Settings { mapping: :hashed(first), steps: 300, seed: seed_before })
   reused.train(steps_before)
-  reused.restart(:hashed(second))
+  reused.restart(Settings { mapping: :hashed(second), steps: 300, seed })
   reused.train(300)
 
   fresh = trained(Settings { mapping: :hashed(second), steps: 300, seed })
@@ -65,7 +66,7 @@ test "that holds between the collision-free table and a hashed one of the same s
   mappings: List<Mapping> = [:collision_free, :hashed(98_304)]
   first = each(0, 1)
   var reused = trained(Settings { mapping: mappings[first], steps: 2000, seed: 1 })
-  reused.restart(mappings[1 - first])
+  reused.restart(Settings { ..reused.settings, mapping: mappings[1 - first] })
   reused.train(2000)
 
   fresh = trained(Settings { mapping: mappings[1 - first], steps: 2000, seed: 1 })
