@@ -20,8 +20,8 @@ pub fn sweep_table(settings: Settings, outcomes: [Outcome]) -> Text {
       crowding.pairs_per_slot().to_fixed(1),
       percent(crowding.colliding_pairs(), crowding.pairs),
       percent(outcome.score.completed, ride.test_ride_count),
-      seconds(outcome.score.mean_seconds),
-      time_bar(outcome.score.mean_seconds, sweep_bar_width),
+      seconds(outcome.score.mean_seconds()),
+      time_bar(outcome.score.mean_seconds(), sweep_bar_width),
     ])
   }
 

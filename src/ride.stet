@@ -62,13 +62,21 @@ pub fn Ride.seconds(self) -> F64 { seconds_in(@frames.size) }
 
 pub fn seconds_in(steps: Int) -> F64 { F64(steps) / F64(unicycle.steps_per_second) }
 
+// The mean length of a test ride, if this many riders took these steps between them.
+pub fn seconds_per_ride(steps: Int, rider_count: Int = 1) -> F64 {
+  seconds_in(steps) / F64(rider_count * test_ride_count)
+}
+
 pub data Score {
-  mean_seconds: F64,
+  // The steps of all the test rides together.
+  steps_upright: Size,
   // How many of the test rides lasted the full minute.
   completed: Size,
   // The ride of median length.
   typical: Ride,
 }
+
+pub fn Score.mean_seconds(self) -> F64 { seconds_per_ride(@steps_upright) }
 
 // Only the median ride is shown, so it's ridden again to record it.
 pub fn score(learned: Weights, seed: u64) -> Score uses nothing {
@@ -76,7 +84,7 @@ pub fn score(learned: Weights, seed: u64) -> Score uses nothing {
   finish_all(edit attempts, learned)
   attempts.sort_by(attempt => attempt.steps)
   Score {
-    mean_seconds: seconds_in(attempts.sum(attempt => attempt.steps)) / F64(test_ride_count),
+    steps_upright: attempts.sum(attempt => attempt.steps),
     completed: attempts.count(attempt => attempt.state.fall() is none),
     typical: Ride.record(learned, seed, attempts[test_ride_count / 2].number),
   }

@@ -15,7 +15,7 @@ test "a score has the mean and the median of a hundred rides" {
   untrained = Weights.new(:hashed(16))
   lengths = List.filled_by(100, number => Ride.record(untrained, 7, number).frames.size)
   result = score(untrained, 7)
-  expect (result.mean_seconds - F64(lengths.sum()) * 0.05 / 100.0).abs() < 1e-9
+  expect (result.mean_seconds() - F64(lengths.sum()) * 0.05 / 100.0).abs() < 1e-9
   expect result.completed == 0
   expect lengths.count(length => length < result.typical.frames.size) <= 50
   expect lengths.count(length => length > result.typical.frames.size) <= 50

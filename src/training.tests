@@ -12,8 +12,8 @@ fn trained(settings: Settings) -> Trainer {
 test "practice makes a rider last several times as long" {
   before = trained(Settings { mapping: :hashed(4096), steps: 0, seed: 1 })
   after = trained(Settings { mapping: :hashed(4096), steps: 50_000, seed: 1 })
-  expect ride.score(before.learned, 1).mean_seconds < 2.0
-  expect ride.score(after.learned, 1).mean_seconds > 5.0
+  expect ride.score(before.learned, 1).mean_seconds() < 2.0
+  expect ride.score(after.learned, 1).mean_seconds() > 5.0
 }
 
 test "the same settings give the same rider, however the training is divided up" (
@@ -107,7 +107,7 @@ fn expect_plain_rider(settings: Settings) {
   expect trainer.crowding() == expected.crowding()
 
   score = ride.score(trainer.learned, settings.seed)
-  expect (score.mean_seconds, score.completed, score.typical.frames)
+  expect (score.mean_seconds(), score.completed, score.typical.frames)
     == expected.score(settings.seed)
 }
 

@@ -114,7 +114,7 @@ fn results_panel(outcome: Outcome) {
   ui.panel(table_name(crowd.slot_count()), padding: (1, 0), () => {
     finished = report.percent(score.completed, ride.test_ride_count)
     ui.label(
-      "Upright   {report.seconds(score.mean_seconds)} on average, {finished} last {ride.max_seconds} s"
+      "Upright   {report.seconds(score.mean_seconds())} on average, {finished} last {ride.max_seconds} s"
     )
     colliding = report.percent(crowd.colliding_pairs(), crowd.pairs)
     ui.label("Colliding {colliding} of {crowd.pairs.with_commas()} tile-action pairs")
@@ -171,6 +171,6 @@ fn dial_panel(state: Dial) {
 fn notch_text(notch: Notch) -> Text {
   size = notch.slot_count.with_commas().pad_start(9)
   outcome = notch.outcome else return "{size} ·"
-  time = outcome.score.mean_seconds
+  time = outcome.score.mean_seconds()
   "{size} {report.time_bar(time, dial_bar_width).pad_end(dial_bar_width)} {report.seconds(time).pad_start(6)}"
 }

@@ -33,7 +33,7 @@ test "it trains, and then shows the balancing time, the crowding and the replay"
   outcome = experiment.run(quick)
   expect text.contains("64 slots in 256 B")
   expect text.contains(
-    "Upright   {outcome.score.mean_seconds.to_fixed(1)} s on average, 0% last 60 s"
+    "Upright   {outcome.score.mean_seconds().to_fixed(1)} s on average, 0% last 60 s"
   )
   expect text.contains("% of {outcome.crowding.pairs.with_commas()} tile-action pairs")
   expect text.contains("at most {outcome.crowding.worst}")
