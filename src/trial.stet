@@ -1,6 +1,6 @@
 // A trial of one table: several riders train in it from nothing, each with a seed of its own.
 import ./experiment
-import ./tiles { Mapping }
+import ./tiles { Mapping, SlotCount }
 import ./training { Settings, Trainer }
 
 pub type RiderCount = Int where 1 <= it <= 100
@@ -27,6 +27,8 @@ fn tally(trainer: Trainer) -> Tally {
 
 // The riders are in the order that their seeds were counted in.
 pub data Trial { mapping: Mapping, riders: List<Tally> }
+
+pub fn Trial.slot_count(self) -> SlotCount { @mapping.slot_count() }
 
 pub fn Trial.steps_upright(self) -> Int { @riders.sum(rider => rider.steps_upright) }
 
