@@ -1,4 +1,5 @@
 // unicyclist [dial | sweep] [--slots N] [--steps N] [--seed N]
+// unicyclist enough [--slots N] [--steps N] [--seed N] [--riders N] [--goal P]
 import cli
 import io
 import screen_io { ScreenIo }
@@ -7,8 +8,10 @@ import extra/term_ui as ui
 import ./dial { Dial }
 import ./experiment
 import ./report
+import ./search { Goal }
 import ./tiles { SlotCount }
 import ./training { Settings }
+import ./trial { RiderCount, Troupe }
 import ./view
 
 // Teaches a drunken unicyclist to balance, and then shrinks its table of weights.
@@ -16,15 +19,28 @@ data Options {
   slots: SlotCount = 65_536,  // the size of the table, before it's shrunk
   steps: Size = 2_000_000,    // how many steps each rider trains for
   seed: u64 = 1,              // the same seed and settings give the same ride
+  riders: RiderCount?,        // for enough: riders per table, 5 by default
+  goal: Goal?,                // for enough: the percentage of time upright to keep, 90 by default
   command: Command?,
 }
+  where riders is none or command == :enough, "--riders is only for the command `enough`",
+    goal is none or command == :enough, "--goal is only for the command `enough`"
+
+const default_riders = 5
+const default_goal = 90
 
 type Command =
-  | dial   // turn the dial and watch the rider (the default)
-  | sweep  // print the results for every size of table
+  | dial    // turn the dial and watch the rider (the default)
+  | sweep   // print the results for every size of table
+  | enough  // find how little memory is enough, compared with a collision-free table
 
 Options is cli.Cli {
-  slots as "--slots N", steps as "--steps N", seed as "--seed N", command as "COMMAND"
+  slots as "--slots N",
+  steps as "--steps N",
+  seed as "--seed N",
+  riders as "--riders N",
+  goal as "--goal P",
+  command as "COMMAND"
 }
 
 // How long the program has to finish after a signal such as SIGTERM.
@@ -56,11 +72,24 @@ fn run_sweep(settings: Settings) -> u8 {
   0
 }
 
+fn run_enough(options: Options) -> u8 {
+  troupe = Troupe {
+    rider_count: options.riders else default_riders,
+    first_seed: options.seed,
+    steps: options.steps,
+  }
+
+  finished = search.run(troupe, options.slots, options.goal else default_goal)
+  Console.print(report.enough_table(troupe, finished))
+  0
+}
+
 fn main() -> u8 {
   options = cli.read<Options>("unicyclist") catch e { return cli.report(e) }
   settings = Settings { mapping: :hashed(options.slots), steps: options.steps, seed: options.seed }
   match options.command else :dial {
     :dial => run_dial(settings)
     :sweep => run_sweep(settings)
+    :enough => run_enough(options)
   }
 }

@@ -121,3 +121,127 @@ test "with no terminal, the dial points to sweep" with scenarios {
     expect result.exit_code == 1 and result.stderr.contains("sweep")
   })
 }
+
+test "with no training, one slot is enough" with scenarios {
+  with_tool(() => {
+    result = run_command("enough --slots 5 --steps 0 --riders 1 --goal 100")
+    expect result == CommandResult {
+      stdout: """
+        0 training steps, seed 1, 1 rider, goal 100%
+
+         slots     memory  colliding  worst  upright   best  kept
+        98,304  384.0 KiB          -  1.3 s    1.3 s  1.3 s  100%  collision-free
+             5       20 B          -  1.3 s    1.3 s  1.3 s  100%  meets
+             2        8 B          -  1.3 s    1.3 s  1.3 s  100%  meets
+             1        4 B          -  1.3 s    1.3 s  1.3 s  100%  meets
+
+        Enough: 1 slot (4 B)
+
+        """,
+    }
+  })
+}
+
+test "enough tries each size in a narrow gap once" with scenarios {
+  with_tool(() => {
+    result = run_command("enough --slots 13 --steps 20000 --seed 26 --riders 2 --goal 15")
+    expect result == CommandResult {
+      stdout: """
+        20,000 training steps, seed 26, 2 riders, goal 15%
+
+         slots     memory  colliding  worst  upright    best  kept
+        98,304  384.0 KiB         0%  9.4 s   10.8 s  12.2 s  100%  collision-free
+            13       52 B       100%  2.0 s    2.1 s   2.1 s   18%  meets
+             6       24 B       100%  1.7 s    1.9 s   2.2 s   17%  meets
+             5       20 B       100%  1.7 s    1.7 s   1.8 s   16%  meets
+             4       16 B       100%  1.6 s    1.6 s   1.7 s   15%  meets
+             3       12 B       100%  1.0 s    1.5 s   2.1 s   14%  misses
+
+        Enough: 4 slots (16 B)
+
+        """,
+    }
+  })
+}
+
+test "a size can keep more than 100%, and every eighth can meet the goal" with scenarios {
+  with_tool(() => {
+    result = run_command("enough --slots 1000003 --steps 30000 --seed 14 --riders 2 --goal 72")
+    expect result == CommandResult {
+      stdout: """
+        30,000 training steps, seed 14, 2 riders, goal 72%
+
+            slots     memory  colliding   worst  upright    best  kept
+           98,304  384.0 KiB         0%  11.8 s   19.5 s  27.2 s  100%  collision-free
+        1,000,003    3.8 MiB         0%  17.4 s   17.4 s  17.5 s   89%  meets
+          937,502    3.6 MiB         0%  19.8 s   21.2 s  22.6 s  108%  meets
+          875,002    3.3 MiB         0%  15.6 s   17.5 s  19.4 s   89%  meets
+          812,502    3.1 MiB         0%  18.3 s   20.1 s  21.9 s  103%  meets
+          750,002    2.9 MiB         0%  14.1 s   15.5 s  16.9 s   79%  meets
+          687,501    2.6 MiB         0%  20.6 s   21.0 s  21.4 s  107%  meets
+          625,001    2.4 MiB         0%  11.8 s   14.7 s  17.7 s   75%  meets
+          562,501    2.1 MiB         1%  10.4 s   14.2 s  18.0 s   72%  meets
+          500,001    1.9 MiB         1%  11.0 s   11.5 s  12.1 s   59%  misses
+
+        Enough: 562,501 slots (2.1 MiB)
+
+        """,
+    }
+  })
+}
+
+test "if the first size misses, it's not enough" with scenarios {
+  with_tool(() => {
+    result = run_command("enough --steps 200000 --riders 2")
+    expect result == CommandResult {
+      stdout: """
+        200,000 training steps, seed 1, 2 riders, goal 90%
+
+         slots     memory  colliding   worst  upright    best  kept
+        98,304  384.0 KiB         0%  49.5 s   54.3 s  59.0 s  100%  collision-free
+        65,536  256.0 KiB        20%  34.3 s   40.5 s  46.7 s   74%  misses
+
+        Not enough: 65,536 slots (256.0 KiB)
+
+        """,
+    }
+  })
+}
+
+fn expect_refused(command_line: Str, option: Str) {
+  result = run_command(command_line)
+  expect result.exit_code == 2 and result.stdout == ""
+  expect result.stderr.lines()[0].contains(option.cut(' ').0)
+}
+
+test "enough refuses a bad value, and names the option" with scenarios {
+  with_tool(() => {
+    for option in ["--riders", "--goal"] {
+      for value in ["0", "101", "-1", "2.5", "x"] {
+        expect_refused("enough {option} {value}", option)
+      }
+    }
+
+    for option in ["--slots 0", "--slots 1048577", "--steps -1", "--seed -1", "--goal"] {
+      expect_refused("enough {option}", option)
+    }
+  })
+}
+
+test "the dial and the sweep refuse enough's options, even at their defaults" with scenarios {
+  option = each("--riders 3", "--riders 5", "--goal 90")
+  with_tool(() => {
+    expect_refused(option, option)
+    for command in ["dial", "sweep"] {
+      expect_refused("{command} {option}", option)
+      expect_refused("{option} {command}", option)
+    }
+  })
+}
+
+test "enough's options may come before it, as the others may" with scenarios {
+  with_tool(() => {
+    result = run_command("--slots 1 --steps 0 --riders 2 --goal 1 enough")
+    expect result.stdout.starts_with("0 training steps, seed 1, 2 riders, goal 1%\n")
+  })
+}

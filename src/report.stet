@@ -3,7 +3,9 @@ import printf
 import unicode
 import ./experiment { Outcome }
 import ./ride
+import ./search { Search }
 import ./training { Settings }
+import ./trial { Trial, Troupe }
 import ./weights
 
 const sweep_bar_width = 20
@@ -26,7 +28,7 @@ pub fn sweep_table(settings: Settings, outcomes: [Outcome]) -> Text {
   }
 
   """
-    {describe(settings)}
+    {describe(settings.steps, settings.seed)}
 
     {unicode.format_table(rows, [:right, :right, :right, :right, :right, :right, :left])}
     A pair is a tile and an action that the rider tried. It collides if it shares
@@ -34,8 +36,51 @@ pub fn sweep_table(settings: Settings, outcomes: [Outcome]) -> Text {
     """
 }
 
-pub fn describe(settings: Settings) -> Text {
-  "{settings.steps.with_commas()} training steps, seed {settings.seed}"
+pub fn enough_table(troupe: Troupe, finished: Search) -> Text {
+  var rows: List<List<Text>> = [
+    ["slots", "memory", "colliding", "worst", "upright", "best", "kept", ""],
+    trial_row(finished, finished.yardstick, "collision-free"),
+  ]
+  for tried in finished.trials() {
+    rows.push(trial_row(finished, tried, if finished.meets(tried) { "meets" } else { "misses" }))
+  }
+
+  riders = troupe.rider_count.with_noun("rider")
+  """
+    {describe(troupe.steps, troupe.first_seed)}, {riders}, goal {finished.goal}%
+
+    {unicode.format_table(rows, [:right, :right, :right, :right, :right, :right, :right, :left])}
+    {verdict(finished)}
+    """
+}
+
+fn trial_row(finished: Search, tried: Trial, remark: Str) -> List<Text> {
+  steps = tried.riders.map(rider => rider.steps_upright).sorted()
+  colliding_pairs = tried.riders.sum(rider => rider.colliding_pairs)
+  [
+    tried.slot_count().with_commas(),
+    memory(tried.slot_count()),
+    percent(colliding_pairs, tried.riders.sum(rider => rider.pairs)),
+    seconds(ride.seconds_per_ride(steps[0])),
+    seconds(ride.seconds_per_ride(tried.steps_upright(), tried.riders.size)),
+    seconds(ride.seconds_per_ride(steps[steps.size - 1])),
+    "{finished.kept(tried)}%",
+    remark,
+  ]
+}
+
+fn verdict(finished: Search) -> Text {
+  slot_count = finished.enough()
+    else return "Not enough: {slots_and_memory(finished.trials()[0].slot_count())}"
+  "Enough: {slots_and_memory(slot_count)}"
+}
+
+fn slots_and_memory(slot_count: Int) -> Text {
+  "{slot_count.with_noun("slot")} ({memory(slot_count)})"
+}
+
+pub fn describe(steps: Size, seed: u64) -> Text {
+  "{steps.with_commas()} training steps, seed {seed}"
 }
 
 pub fn memory(slot_count: Int) -> Text {

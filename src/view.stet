@@ -57,7 +57,7 @@ fn handle_keys(edit state: Dial) {
 fn top_line(settings: Settings, columns: Size, rows: Size) {
   has_room = columns >= full_columns and rows >= full_rows
   title = if has_room { "The Drunken Unicyclist" } else { hint.first_bytes(columns) }
-  details = report.describe(settings)
+  details = report.describe(settings.steps, settings.seed)
   ui.row(() => {
     ui.label(title, style: Style { bold: true })
     if has_room or hint.size + 1 + details.size <= columns {

@@ -149,7 +149,7 @@ fn Screen.expect_top_line(edit self, columns: Int, rows: Int) {
   text = @text()
   line = text.lines()[0]
   request = "Enlarge to 80x24 for the full view"
-  details = report.describe(@state.trainer.settings)
+  details = report.describe(@state.trainer.settings.steps, @state.trainer.settings.seed)
   if columns >= 80 and rows >= 24 {
     expect line.starts_with("The Drunken Unicyclist") and not text.contains("Enlarge")
   } else if "{request} {details}".size <= columns {
