@@ -1,5 +1,5 @@
 // unicyclist [dial | sweep] [--slots N] [--steps N] [--seed N]
-// unicyclist enough [--slots N] [--steps N] [--seed N] [--riders N] [--goal P]
+// unicyclist enough [--slots N] [--steps N] [--seed N] [--riders N] [--goal P] [--csv]
 import cli
 import io
 import screen_io { ScreenIo }
@@ -21,10 +21,12 @@ data Options {
   seed: u64 = 1,              // the same seed and settings give the same ride
   riders: RiderCount?,        // for enough: riders per table, 5 by default
   goal: Goal?,                // for enough: the percentage of time upright to keep, 90 by default
+  csv: Bool,                  // for enough: print each rider's figures, for plotting
   command: Command?,
 }
   where riders is none or command == :enough, "--riders is only for the command `enough`",
-    goal is none or command == :enough, "--goal is only for the command `enough`"
+    goal is none or command == :enough, "--goal is only for the command `enough`",
+    not csv or command == :enough, "--csv is only for the command `enough`"
 
 const default_riders = 5
 const default_goal = 90
@@ -80,7 +82,13 @@ fn run_enough(options: Options) -> u8 {
   }
 
   finished = search.run(troupe, options.slots, options.goal else default_goal)
-  Console.print(report.enough_table(troupe, finished))
+  text = if options.csv {
+    report.enough_csv(finished)
+  } else {
+    report.enough_table(troupe, finished)
+  }
+
+  Console.print(text)
   0
 }
 

@@ -208,6 +208,28 @@ test "if the first size misses, it's not enough" with scenarios {
   })
 }
 
+test "--csv has a line for each rider, and hashes even 98,304 slots" with scenarios {
+  with_tool(() => {
+    result = run_command(
+      "enough --slots 98304 --steps 100000 --seed 18446744073709551615 --riders 2 --goal 50 --csv"
+    )
+    expect result == CommandResult {
+      stdout: """
+        table,slots,seed,pairs,colliding_pairs,finished_rides,steps_upright
+        free,98304,18446744073709551615,12638,0,53,95442
+        free,98304,0,13838,0,6,43590
+        hashed,98304,18446744073709551615,13826,1443,54,85359
+        hashed,98304,0,17164,2176,2,26669
+        hashed,92160,18446744073709551615,18207,2640,0,33093
+        hashed,92160,0,17292,2445,0,21964
+        hashed,49152,18446744073709551615,17341,4403,1,33179
+        hashed,49152,0,16576,4103,1,30807
+
+        """,
+    }
+  })
+}
+
 fn expect_refused(command_line: Str, option: Str) {
   result = run_command(command_line)
   expect result.exit_code == 2 and result.stdout == ""
@@ -229,7 +251,7 @@ test "enough refuses a bad value, and names the option" with scenarios {
 }
 
 test "the dial and the sweep refuse enough's options, even at their defaults" with scenarios {
-  option = each("--riders 3", "--riders 5", "--goal 90")
+  option = each("--riders 3", "--riders 5", "--goal 90", "--csv")
   with_tool(() => {
     expect_refused(option, option)
     for command in ["dial", "sweep"] {

@@ -79,6 +79,21 @@ fn slots_and_memory(slot_count: Int) -> Text {
   "{slot_count.with_noun("slot")} ({memory(slot_count)})"
 }
 
+pub fn enough_csv(finished: Search) -> Text {
+  var lines: List<Text> = ["table,slots,seed,pairs,colliding_pairs,finished_rides,steps_upright"]
+  lines.append(csv_lines(finished.yardstick))
+  for tried in finished.trials() { lines.append(csv_lines(tried)) }
+  lines.join("\n")
+}
+
+fn csv_lines(tried: Trial) -> List<Text> {
+  kind = if tried.mapping is :collision_free { "free" } else { "hashed" }
+  tried.riders.map(rider => {
+    figures = "{rider.pairs},{rider.colliding_pairs},{rider.finished_rides},{rider.steps_upright}"
+    "{kind},{tried.slot_count()},{rider.seed},{figures}"
+  })
+}
+
 pub fn describe(steps: Size, seed: u64) -> Text {
   "{steps.with_commas()} training steps, seed {seed}"
 }
