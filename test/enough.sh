@@ -1,0 +1,56 @@
+#!/bin/sh
+# Runs the built program's search at its real size, and on real threads.
+set -eu
+
+"$PROGRAM" enough > usual
+diff - usual <<'END'
+2,000,000 training steps, seed 1, 5 riders, goal 90%
+
+ slots     memory  colliding   worst  upright    best  kept
+98,304  384.0 KiB         0%  59.3 s   59.7 s  60.0 s  100%  collision-free
+65,536  256.0 KiB        24%  58.2 s   59.2 s  59.7 s   99%  meets
+32,768  128.0 KiB        44%  58.8 s   59.4 s  59.9 s   99%  meets
+16,384   64.0 KiB        70%  57.9 s   59.2 s  59.9 s   99%  meets
+ 8,192   32.0 KiB        91%  57.9 s   58.9 s  59.9 s   98%  meets
+ 4,096   16.0 KiB        99%  54.1 s   55.6 s  56.4 s   92%  meets
+ 3,840   15.0 KiB        99%  51.8 s   54.4 s  56.1 s   91%  meets
+ 3,584   14.0 KiB        99%  53.6 s   55.8 s  57.4 s   93%  meets
+ 3,328   13.0 KiB        99%  55.6 s   56.5 s  57.3 s   94%  meets
+ 3,072   12.0 KiB        99%  48.0 s   52.4 s  54.4 s   87%  misses
+ 2,048    8.0 KiB        99%  35.8 s   39.6 s  50.5 s   66%  misses
+
+Enough: 3,328 slots (13.0 KiB)
+END
+
+# The number of cores changes which sizes are trained ahead, and nothing that's printed.
+figures() { STET_CORES=$1 "$PROGRAM" enough --steps 100000 --goal 30 --riders "$2" --csv; }
+figures 1 3 > three
+for cores in 2 4 16; do
+  figures "$cores" 3 | cmp - three
+done
+
+# Prints a file's lines for seed 1, in the first two tables.
+first_rider() { grep -E '^(free,98304|hashed,65536),1,' "$1"; }
+first_rider three > expected
+for riders in 1 20; do
+  figures 4 "$riders" > other
+  first_rider other | cmp - expected
+done
+
+# At each size that both tried, a rider has the sweep's figures.
+for seed in 1 2 3; do
+  "$PROGRAM" sweep --steps 100000 --seed "$seed" | tr -d ,% > swept
+  awk -v seed="$seed" '
+    FILENAME == "swept" { colliding[$1] = $5; finished[$1] = $6; upright[$1] = $7; next }
+    $1 == "hashed" && $3 == seed && $2 in upright {
+      compared++
+      if (colliding[$2] != int(100 * $5 / $4) || finished[$2] != $6) wrong++
+      if (upright[$2] != sprintf("%.1f", $7 / 2000)) wrong++
+    }
+    END { exit wrong > 0 || compared < 3 }
+  ' swept FS=, three
+done
+
+# The most riders, in the collision-free table and all 21 halvings of the largest.
+"$PROGRAM" enough --slots 1048576 --steps 1000 --riders 100 --goal 1 --csv > largest
+[ "$(wc -l < largest)" -eq 2201 ]
