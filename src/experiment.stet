@@ -22,10 +22,20 @@ pub fn run(settings: Settings) -> Outcome uses nothing {
   assess(trainer)
 }
 
+pub spec fn is_descending(sizes: [SlotCount]) -> Bool {
+  every later in 0..sizes.size {
+    every earlier in 0..later { sizes[earlier] > sizes[later] }
+  }
+}
+
 // The sizes to try. Each is half of the one before, rounded down, and the last is 1.
 pub fn halvings(largest: SlotCount) -> List<SlotCount> {
+  claim is_descending(result)
+
   var sizes: List<SlotCount> = [largest], size = largest
   while size > 1 {
+    invariant is_descending(sizes) and every other in sizes { other >= size }
+
     size /= 2
     sizes.push(size)
   }

@@ -1,7 +1,7 @@
 // The search for how little memory is enough. It halves the table until a size misses the goal, and
 // then goes down by eighths from the last size that met, until another misses.
 import cores
-import ./experiment
+import ./experiment { is_descending }
 import ./tiles { Mapping, SlotCount }
 import ./trial { Trial, Troupe }
 
@@ -17,19 +17,58 @@ pub type Search {
   upcoming: List<SlotCount>,
   missed: List<Trial> = [],
 }
+  claim every tried in @met { reaches(tried, @goal, @yardstick) }
+  claim every tried in @missed { not reaches(tried, @goal, @yardstick) }
+  // The sizes that met are above those that missed, and the upcoming ones are in between.
+  claim every high in @met {
+    every low in @missed { high.slot_count() > low.slot_count() }
+  }
+  claim every size in @upcoming {
+    (every high in @met { high.slot_count() > size })
+      and every low in @missed { size > low.slot_count() }
+  }
+  claim is_descending(@upcoming)
+  claim every tried in @met { tried.slot_count() >= @met[@met.size - 1].slot_count() }
+
+// Whether a table's riders were upright for at least this percentage of the yardstick's steps.
+spec fn reaches(tried: Trial, percentage: Int, yardstick: Trial) -> Bool {
+  100 * tried.riders.sum(rider => rider.steps_upright)
+    >= percentage * yardstick.riders.sum(rider => rider.steps_upright)
+}
 
 // Every ride has at least one step, so the yardstick's total isn't 0.
 pub fn Search.kept(self, tried: Trial) -> Int {
+  // It's rounded down.
+  claim reaches(tried, result, @yardstick) and not reaches(tried, result + 1, @yardstick)
+
   100 * tried.steps_upright() / @yardstick.steps_upright()
 }
 
-pub fn Search.meets(self, tried: Trial) -> Bool { @kept(tried) >= @goal }
+pub fn Search.meets(self, tried: Trial) -> Bool {
+  claim result == reaches(tried, @goal, @yardstick)
+
+  @kept(tried) >= @goal
+}
 
 // The hashed tables that were tried, largest first.
 pub fn Search.trials(self) -> List<Trial> { @met + @missed }
 
 // The smallest size that met the goal, if any did.
-pub fn Search.enough(self) -> SlotCount? { @met.last()?.slot_count() }
+pub fn Search.enough(self) -> SlotCount? {
+  // The size called enough was tried. It meets the goal, and so does every larger size.
+  claim if result is some(size) {
+    (any tried in @trials() { tried.slot_count() == size }) and every tried in @trials() {
+      if tried.slot_count() >= size { reaches(tried, @goal, @yardstick) }
+    }
+  }
+
+  // Nobody is told to use more memory than was seen to do, or that a size that met isn't enough.
+  claim every tried in @trials() {
+    if reaches(tried, @goal, @yardstick) { result is some(size) and size <= tried.slot_count() }
+  }
+
+  @met.last()?.slot_count()
+}
 
 pub fn run(troupe: Troupe, largest: SlotCount, goal: Goal) -> Search {
   // If one table's riders would leave cores idle, the next sizes are trained ahead.
@@ -80,8 +119,12 @@ fn Search.record(edit self, take tried: Trial) {
 
 // The sizes that divide a gap into eighths, largest first. A narrow gap has fewer than seven.
 fn eighths_between(low: SlotCount, high: SlotCount) -> List<SlotCount> {
+  claim is_descending(result) and every size in result { low < size < high }
+
   var sizes = List<SlotCount>()
   for eighths in reverse 1..8 {
+    invariant is_descending(sizes) and every other in sizes { low < other < high }
+
     size = low + (high - low) * eighths / 8
     if low < size < (sizes.last() else high) { sizes.push(size) }
   }
