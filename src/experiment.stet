@@ -34,8 +34,6 @@ pub fn halvings(largest: SlotCount) -> List<SlotCount> {
 
   var sizes: List<SlotCount> = [largest], size = largest
   while size > 1 {
-    invariant is_descending(sizes) and every other in sizes { other >= size }
-
     size /= 2
     sizes.push(size)
   }

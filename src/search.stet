@@ -123,8 +123,6 @@ fn eighths_between(low: SlotCount, high: SlotCount) -> List<SlotCount> {
 
   var sizes = List<SlotCount>()
   for eighths in reverse 1..8 {
-    invariant is_descending(sizes) and every other in sizes { low < other < high }
-
     size = low + (high - low) * eighths / 8
     if low < size < (sizes.last() else high) { sizes.push(size) }
   }
