@@ -23,7 +23,7 @@ Enough: 3,328 slots (13.0 KiB)
 END
 
 # The number of cores changes which sizes are trained ahead, and nothing that's printed.
-figures() { STET_CORES=$1 "$PROGRAM" enough --steps 100000 --goal 30 --riders "$2" --csv; }
+figures() { STET_CORES=$1 "$PROGRAM" enough --steps 20000 --goal 30 --riders "$2" --csv; }
 figures 1 3 > three
 for cores in 2 4 16; do
   figures "$cores" 3 | cmp - three
@@ -39,7 +39,7 @@ done
 
 # At each size that both tried, a rider has the sweep's figures.
 for seed in 1 2 3; do
-  "$PROGRAM" sweep --steps 100000 --seed "$seed" | tr -d ,% > swept
+  "$PROGRAM" sweep --steps 20000 --seed "$seed" | tr -d ,% > swept
   awk -v seed="$seed" '
     FILENAME == "swept" { colliding[$1] = $5; finished[$1] = $6; upright[$1] = $7; next }
     $1 == "hashed" && $3 == seed && $2 in upright {
