@@ -6,6 +6,7 @@ table, and watch what the collisions do to its riding.
     stet build
     tmp/main                                   # the dial, best at 80 by 24 or more
     tmp/main sweep                             # every size at once, as plain text
+    tmp/main enough                            # find how little memory is enough
     tmp/main --slots 3000 --steps 500000 --seed 7
 
 Down halves the table and trains a new rider, and Up goes back. `p` pauses the replay, `r` restarts
@@ -28,31 +29,79 @@ A *pair* is a tile and an action that the rider tried in training, and it's *col
 its slot. *Upright* is the mean length of 100 test rides, which finish at 60 s. An untrained rider
 lasts 1.3 s.
 
+## How little is enough?
+One rider is a noisy measure, and even a large hashed table has collisions. So `enough` trains several
+riders in each table, and compares them with riders in a *collision-free* table, which has a slot for
+each of the 98,304 possible pairs. It needs no terminal.
+
+    2,000,000 training steps, seed 1, 5 riders, goal 90%
+
+     slots     memory  colliding   worst  upright    best  kept
+    98,304  384.0 KiB         0%  59.3 s   59.7 s  60.0 s  100%  collision-free
+    65,536  256.0 KiB        24%  58.2 s   59.2 s  59.7 s   99%  meets
+    32,768  128.0 KiB        44%  58.8 s   59.4 s  59.9 s   99%  meets
+    16,384   64.0 KiB        70%  57.9 s   59.2 s  59.9 s   99%  meets
+     8,192   32.0 KiB        91%  57.9 s   58.9 s  59.9 s   98%  meets
+     4,096   16.0 KiB        99%  54.1 s   55.6 s  56.4 s   92%  meets
+     3,840   15.0 KiB        99%  51.8 s   54.4 s  56.1 s   91%  meets
+     3,584   14.0 KiB        99%  53.6 s   55.8 s  57.4 s   93%  meets
+     3,328   13.0 KiB        99%  55.6 s   56.5 s  57.3 s   94%  meets
+     3,072   12.0 KiB        99%  48.0 s   52.4 s  54.4 s   87%  misses
+     2,048    8.0 KiB        99%  35.8 s   39.6 s  50.5 s   66%  misses
+
+    Enough: 3,328 slots (13.0 KiB)
+
+| Column | What it shows |
+|-|-|
+| slots, memory | The table's size, as in `sweep` |
+| colliding | The riders' colliding pairs, out of all the pairs that they tried, or "-" if they tried none |
+| worst, best | The lowest and the highest of the single riders' mean times upright |
+| upright | The mean over all the riders |
+| kept | The riders' total steps upright, as a percentage of the collision-free riders', rounded down. It can exceed 100. |
+
+A size *meets* the goal if it kept at least that much. The search halves `--slots` until a size
+misses or 1 has met. Then it goes down from the last size that met toward the one that missed, by
+eighths of the gap, and stops at the first miss. The answer is the smallest size that met. If `--slots`
+itself misses, the verdict is "Not enough". Results don't fall steadily with size, so a size that
+wasn't tried may do better or worse than its neighbours.
+
+It takes `--slots`, `--steps` and `--seed`, and three options of its own:
+- `--riders N` is the riders per table, from 1 to 100, and 5 by default. Their seeds count up from
+  `--seed`, with 0 after the largest, and each faces its own seed's 100 test rides.
+- `--goal P` is a whole percentage from 1 to 100, and 90 by default.
+- `--csv` prints just a header and a line for each rider, for plotting. The *table* is `free` or
+  `hashed`, and the last two figures are totals over the rider's test rides, at 20 steps a second.
+
+      table,slots,seed,pairs,colliding_pairs,finished_rides,steps_upright
+
 ## How it works
 | File in src/ | What it does |
 |-|-|
 | unicycle.stet, luck.stet | Twenty times a second, the rider pedals forward, pedals backward or coasts. It sways and hiccups at random, and falls by leaning too far or by leaving the stage. |
-| tiles.stet | Eight offset grids cover lean, rate of lean, speed and position. Each active tile is hashed with the action to a slot. |
+| tiles.stet | Eight offset grids cover lean, rate of lean, speed and position. Each active tile is hashed with the action to a slot, except in the collision-free table. |
 | directory.stet | Remembers each pair's slot, and stores only the slots that the rider has reached. |
 | weights.stet, trail.stet | The table, and the update. It goes to the tiles of the last eight steps, and fades by a quarter for each step back. A step's shares are added up and written once, and reading a weight allows for those that are waiting. |
 | policy.stet, outlook.stet, training.stet | Sarsa(λ), whose only feedback is a penalty for a fall. It takes 11 to 16 million steps a second on one 2 GHz core. |
 | weight_terms.stet, journey.stet, proofs/ | Only for proofs: the slow calculation, a plain ride, and the lemmas |
 | ride.stet, crowding.stet, experiment.stet | Measuring a rider |
-| schedule.stet | Sharing a sweep's riders among the cores |
+| trial.stet, search.stet | Measuring a table with several riders, and finding the size that's enough |
+| schedule.stet | Sharing riders among the cores |
 | dial.stet, view.stet, replay.stet, sketch.stet, report.stet | Showing it |
 
 On four of those cores, `sweep --slots 1048576 --steps 10000000` takes about 5 s and 7.5 MB. Turning
-the dial down through its 17 sizes takes about 3 s and 4 MB.
+the dial down through its 17 sizes takes about 3 s and 4 MB. `enough` takes about 3 s and 20 MB,
+and with 100 riders about a minute and the same memory.
 
 ## What's proved
-These hold for every size of table, every seed and any length of training, in each call that returns.
-`stet prove --list-claims` prints the claims.
+These hold for every size of hashed table and for the collision-free one, for every seed and any
+length of training, in each call that returns. `stet prove --list-claims` prints the claims.
 
 **Slots** (tiles.stet, directory.stet)
-- Each tile and action make a pair of their own. The hash sends every pair to a slot inside the
+- Each tile and action make a pair of their own. Every pair is sent to a slot inside the
   table, and no other slot is looked up or stored.
-- Pairs share a weight exactly when they're hashed to the same slot. A pair keeps its place in
+- Pairs share a weight exactly when they're sent to the same slot. A pair keeps its place in
   memory until the table is restarted for a new rider.
+- In the collision-free table, no two pairs share a slot or a weight.
 - Once a state's measurements have been rounded to eighths of a tile, its tiles are those of a plain
   calculation for each grid.
 
@@ -76,6 +125,11 @@ These hold for every size of table, every seed and any length of training, in ea
   opposite way from that error.
 - Each step of a test ride picks an action that has the highest value, and the rider moves by it.
 
+**The search** (search.stet), given the steps upright that were recorded for each rider
+- *Kept* is the exact percentage rounded down, and a size meets the goal just when that reaches it.
+- The size called enough was tried. It meets the goal, and so does every larger size in the results.
+- No smaller size in the results meets the goal. If no size is called enough, none of them met it.
+
 The proofs stop at the hash, the physics and the rounding of measurements. The claims call the same
 code for those as the program does, so they wouldn't notice a slip there. They say nothing of the
 random draws, of how large an update an error leads to, or of speed.
@@ -95,6 +149,11 @@ random draws, of how large an update an error leads to, or of speed.
   plain version in src/plain.tests, and test/answers.sh compares long sweeps with what the program
   printed before it was tuned.
 - That the hash spreads tiles evenly, that the rider learns, and that training is fast.
+- That each hashed rider of `enough` gets the sweep's results, with any number of riders or cores,
+  and that each table gets the right riders and seeds.
+- Which sizes the search tries, that it's compared with the collision-free table, and that training
+  ahead changes nothing. It's checked against a plain search in src/search.tests. Putting its results
+  into rows, a verdict and CSV is only tested too.
 - That the dial and the sweep restart the rider for each size.
 - That the dial asks for more room just when the terminal is too small, and that resizing leaves the
   results, the chosen size and the pause alone.
