@@ -23,6 +23,9 @@ None.
 13. The size called enough meets the goal, and so does every larger size shown.
 14. Each hashed rider of `enough` gets exactly the results that `sweep` gives for its size, steps and
     seed, whatever the number of riders or cores.
+15. The dial's training steps are always `--steps` doubled zero or more times, and never more than
+    `--steps` accepts.
+16. Right and Left never change the chosen size or the seed.
 
 ## Other rules
 - The table starts at 65,536 slots (256 KiB), and `--slots` is refused above 1,048,576 (4 MiB).
@@ -30,9 +33,13 @@ None.
   is the table's, and not the working form's.
 - A size needn't be a power of two. The dial and the sweep start at `--slots`, and halve it,
   rounding down, until they reach 1.
-- Each size trains a new rider from nothing, with the same seed, and faces the same 100 test rides.
-  Going back to a size that has finished training shows its earlier result. Leaving a size before it
-  finishes discards that training.
+- Each size and number of steps trains a new rider from nothing, with the same seed, and faces the
+  same 100 test rides. So after Right or Left, the result is what `--steps` gives for that number.
+- Going back to a size and number of steps that have finished training shows the earlier result at
+  once, by any of the four arrows. Leaving a rider before it finishes discards that training.
+- The list of sizes shows only the results for the number of steps in the top line.
+- An arrow that changes the rider ends the pause. Pressing `p` after that, while the rider trains,
+  still pauses its replay at the start.
 - While the dial trains, it draws and reads the keys after each million steps.
 - The replay is the test ride of median length, at real speed, and it loops. The last of a fall is
   drawn for show, and isn't counted as time upright.
