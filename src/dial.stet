@@ -4,8 +4,9 @@ import ./replay
 import ./tiles { SlotCount }
 import ./training { Settings, Trainer }
 
-// One position of the dial. It has an outcome once a rider of that size has finished training.
-pub data Notch { slot_count: SlotCount, outcome: Outcome? = none }
+// One position of the dial. It keeps the outcome of each rider of that size that has finished, by
+// the number of steps that it trained for.
+pub data Notch { slot_count: SlotCount, outcomes: Map<Size, Outcome> = Map() }
 
 pub type Dial {
   // The largest table is first.
@@ -26,7 +27,11 @@ pub fn Dial.new(settings: Settings) -> Dial {
 
 pub fn Dial.notch(self) -> read Notch { @notches[@position] }
 
-pub fn Dial.is_training(self) -> Bool { @notch().outcome is none }
+pub fn Dial.steps(self) -> Size { @trainer.settings.steps }
+
+pub fn Dial.outcome(self) -> read Outcome? { @notch().outcomes.get(@steps()) }
+
+pub fn Dial.is_training(self) -> Bool { @outcome() is none }
 
 pub fn Dial.shrink(edit self) {
   if @position + 1 < @notches.size { @turn_to(@position + 1) }
@@ -49,12 +54,14 @@ fn Dial.turn_to(edit self, position: Size) {
 pub fn Dial.train(edit self, max_steps: Size) {
   if not @is_training() { return }
   @trainer.train(max_steps)
-  if @trainer.is_done() { @notches[@position].outcome = experiment.assess(@trainer) }
+  if @trainer.is_done() {
+    @notches[@position].outcomes[@steps()] = experiment.assess(@trainer)
+  }
 }
 
 // Moves the replay on by one tick. It starts again after its end.
 pub fn Dial.play(edit self) {
-  outcome = @notch().outcome else return
+  outcome = @outcome() else return
   if not @is_paused {
     @tick = (@tick + 1) % replay.tick_count(outcome.score.typical)
   }

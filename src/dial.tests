@@ -28,8 +28,9 @@ test "however the dial is turned, each size has the outcome that it has by itsel
   }
 
   for notch in dial.notches {
-    if notch.outcome is some(outcome) {
-      expect outcome == experiment.run(Settings { ..settings, mapping: :hashed(notch.slot_count) })
+    for steps, outcome in notch.outcomes {
+      expect outcome
+        == experiment.run(Settings { ..settings, mapping: :hashed(notch.slot_count), steps })
     }
   }
 }
@@ -54,7 +55,7 @@ test "leaving a size before it has finished discards its training" {
   dial.train(299)
   expect dial.is_training()
   dial.train(1)
-  expect dial.notch().outcome == experiment.run(settings)
+  expect dial.outcome() == experiment.run(settings)
 }
 
 test "the replay waits for training, can be paused, and loops" {

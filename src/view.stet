@@ -70,7 +70,7 @@ fn top_line(settings: Settings, columns: Size, rows: Size) {
 fn panels(state: Dial) {
   ui.row(height: :fill, () => {
     ui.column(width: :fill, () => {
-      if state.notch().outcome is some(outcome) {
+      if state.outcome() is some(outcome) {
         replay_panel(outcome, state.tick, state.is_paused)
         results_panel(outcome)
       } else {
@@ -162,15 +162,18 @@ fn dial_panel(state: Dial) {
       for offset, notch in state.notches[first..].first_items(rows) {
         is_chosen = first + offset == state.position
         style = if is_chosen { Style { color: :cyan, bold: true } } else { Style {} }
-        ui.label((if is_chosen { ">" } else { " " }) + notch_text(notch), style: style)
+        ui.label(
+          (if is_chosen { ">" } else { " " }) + notch_text(notch, state.steps()),
+          style: style,
+        )
       }
     })
   })
 }
 
-fn notch_text(notch: Notch) -> Text {
+fn notch_text(notch: Notch, steps: Size) -> Text {
   size = notch.slot_count.with_commas().pad_start(9)
-  outcome = notch.outcome else return "{size} ·"
+  outcome = notch.outcomes.get(steps) else return "{size} ·"
   time = outcome.score.mean_seconds()
   "{size} {report.time_bar(time, dial_bar_width).pad_end(dial_bar_width)} {report.seconds(time).pad_start(6)}"
 }
