@@ -12,6 +12,8 @@ pub type Dial {
   // The largest table is first.
   pub readonly notches: List<Notch>,
   pub readonly position: Size = 0,
+  // The training steps that the dial started with. The trainer's settings have the current number.
+  first_steps: Size,
   pub readonly trainer: Trainer,
   pub readonly tick: Size = 0,
   pub is_paused: Bool = false,
@@ -21,6 +23,7 @@ pub fn Dial.new(settings: Settings) -> Dial {
   Dial {
     notches: experiment.halvings(settings.mapping.slot_count())
       .map(slot_count => Notch { slot_count }),
+    first_steps: settings.steps,
     trainer: Trainer.new(settings),
   }
 }
@@ -34,18 +37,28 @@ pub fn Dial.outcome(self) -> read Outcome? { @notch().outcomes.get(@steps()) }
 pub fn Dial.is_training(self) -> Bool { @outcome() is none }
 
 pub fn Dial.shrink(edit self) {
-  if @position + 1 < @notches.size { @turn_to(@position + 1) }
+  if @position + 1 < @notches.size { @turn_to(@position + 1, @steps()) }
 }
 
 pub fn Dial.grow(edit self) {
-  if @position > 0 { @turn_to(@position - 1) }
+  if @position > 0 { @turn_to(@position - 1, @steps()) }
 }
 
-// Each size gets a new rider. If this size already has an outcome, it's kept, since training again
-// would only repeat it.
-fn Dial.turn_to(edit self, position: Size) {
+pub fn Dial.double_steps(edit self) {
+  // `--steps` accepts any Size.
+  if @steps() > 0 and Size.of(2 * @steps()) is some(doubled) { @turn_to(@position, doubled) }
+}
+
+pub fn Dial.undo_doubling(edit self) {
+  if @steps() > @first_steps { @turn_to(@position, @steps() / 2) }
+}
+
+// Each size and number of steps gets a new rider. The last one can't just train for longer, because
+// the learning rate of every step depends on the total. If there's already an outcome, it's kept,
+// since training again would only repeat it.
+fn Dial.turn_to(edit self, position: Size, steps: Size) {
   @position = position
-  @trainer.restart(Settings { ..@trainer.settings, mapping: :hashed(@notch().slot_count) })
+  @trainer.restart(Settings { ..@trainer.settings, mapping: :hashed(@notch().slot_count), steps })
   @is_paused = false
   @rewind()
 }

@@ -73,3 +73,64 @@ test "the replay waits for training, can be paused, and loops" {
   for _ in 1..replay.tick_count(experiment.run(settings).score.typical) { dial.play() }
   expect dial.tick == 0
 }
+
+type Move = down | up | right | left | practice(u8)
+
+test "a rider that has finished is shown at once, and any other starts from nothing" (
+  first_steps: u8,
+  seed: u64,
+  moves: List<Move>,
+) {
+  var dial = Dial.new(Settings { mapping: :hashed(5), steps: first_steps, seed })
+  var position = 0, doublings = 0, steps_done = 0, finished = Map<(Int, Int), Outcome>()
+  for move in moves {
+    before = (position, doublings)
+    match move {
+      :down => {
+        dial.shrink()
+        position = min(position + 1, 2)
+      }
+      :up => {
+        dial.grow()
+        position = max(position - 1, 0)
+      }
+      :right => {
+        dial.double_steps()
+        if 0 < Int(first_steps) * 2.pow(doublings + 1) <= 2.pow(56) { doublings += 1 }
+      }
+      :left => {
+        dial.undo_doubling()
+        doublings = max(doublings - 1, 0)
+      }
+      :practice(slice) => {
+        dial.train(slice)
+        steps_done += slice
+      }
+    }
+
+    chosen = (position, doublings)
+    steps = Int(first_steps) * 2.pow(doublings)
+    expected = Settings { mapping: :hashed([5, 2, 1][position]), steps, seed }
+    if chosen != before { steps_done = 0 }
+    if move is :practice(_) and steps_done >= steps and not finished.has(chosen) {
+      finished[chosen] = experiment.run(expected)
+    }
+
+    expect dial.position == position and dial.trainer.settings == expected
+    expect dial.outcome() == finished.get(chosen)
+    if dial.is_training() { expect dial.trainer.steps_done == steps_done }
+  }
+}
+
+test "one step can be doubled 56 times, and each doubling can be taken back" {
+  var dial = Dial.new(Settings { ..settings, steps: 1 })
+  for presses in 1..=60 {
+    dial.double_steps()
+    expect dial.steps() == 2.pow(min(presses, 56))
+  }
+
+  for presses in 1..=60 {
+    dial.undo_doubling()
+    expect dial.steps() == 2.pow(max(56 - presses, 0))
+  }
+}
