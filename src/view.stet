@@ -49,6 +49,8 @@ pub fn show(edit state: Dial) {
 fn handle_keys(edit state: Dial) {
   if ui.is_pressed(:down, help: "shrink") { state.shrink() }
   if ui.is_pressed(:up, help: "grow") { state.grow() }
+  if ui.is_pressed(:right, help: "train more") { state.double_steps() }
+  if ui.is_pressed(:left, help: "less") { state.undo_doubling() }
   if ui.is_pressed(:char('p'), help: "pause") { state.is_paused = not state.is_paused }
   if ui.is_pressed(:char('r'), help: "replay") { state.rewind() }
   if ui.is_pressed(:char('q'), help: "quit") { ui.quit() }

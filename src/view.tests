@@ -1,5 +1,7 @@
 const down = "\x1b[B"
 const up = "\x1b[A"
+const right = "\x1b[C"
+const left = "\x1b[D"
 
 // A Session runs the view with no terminal.
 type Screen { state: Dial, session: ui.Session }
@@ -172,7 +174,7 @@ test "the hint is there just when the screen is too small, in training, replay a
   expect screen.state.is_paused and not screen.state.is_training()
 }
 
-type Action = resize(Side, Side) | shrink | grow | pause | rewind | wait
+type Action = resize(Side, Side) | shrink | grow | train_more | train_less | pause | rewind | wait
 
 test "resizing brings the hint or takes it away, and leaves the dial as it would have been" (
   seed: u64,
@@ -190,6 +192,8 @@ test "resizing brings the hint or takes it away, and leaves the dial as it would
       :resize(_, _) => ("", 0)
       :shrink => (down, 0)
       :grow => (up, 0)
+      :train_more => (right, 0)
+      :train_less => (left, 0)
       :pause => ("p", 0)
       :rewind => ("r", 0)
       :wait => ("", 1)
@@ -206,4 +210,94 @@ test "resizing brings the hint or takes it away, and leaves the dial as it would
 
   resized.session.resize((80, 24))
   expect resized.text() == steady.text()
+}
+
+fn Screen.top_line_after(edit self, keys: Str) -> Text { @after(keys, 0).lines()[0] }
+
+test "Right doubles the training steps, and Left takes back one doubling" {
+  var screen = Screen.new(usual)
+  expect screen.top_line_after(right + right).ends_with(" 8,000,000 training steps, seed 1")
+  for steps in ["4,000,000", "2,000,000", "2,000,000"] {
+    expect screen.top_line_after(left).ends_with(" {steps} training steps, seed 1")
+  }
+}
+
+test "Right stops at the most steps that --steps accepts" {
+  var screen = Screen.new(Settings { ..usual, steps: 36_028_797_018_963_968 })
+  for _ in 0..2 {
+    expect screen.top_line_after(right).ends_with(" 72,057,594,037,927,936 training steps, seed 1")
+  }
+}
+
+test "an arrow that does nothing leaves the training alone" {
+  set_time_limit(120s)
+  var screen = Screen.new(Settings { ..usual, steps: 36_028_797_018_963_969 })
+  training = screen.after("", 1)
+  expect training.contains(" 1,000,000 steps")
+  expect screen.after(right, 0) == training and screen.after(left, 0) == training
+}
+
+test "Left at the first number leaves the pause alone, and Right ends it" {
+  var screen = Screen.new(Settings { ..usual, steps: 1000 })
+  _ = screen.after("", 10)
+  paused = screen.after("p", 0)
+  expect paused.contains("ride: 0.5 of") and paused.contains("paused")
+  expect screen.after(left, 5) == paused
+
+  expect screen.top_line_after(right).ends_with(" 2,000 training steps, seed 1")
+  expect screen.text().contains("Training a new rider")
+  playing = screen.after("", 10)
+  expect playing.contains("╭ 65,536 slots") and playing.contains("ride: 0.5 of")
+  expect not playing.contains("paused")
+}
+
+test "at 0 steps, Right and Left leave the replay and the pause alone" {
+  var screen = Screen.new(Settings { ..usual, steps: 0 })
+  arrow = each(right, left)
+  playing = screen.after("", 10)
+  expect screen.after(arrow, 0) == playing
+
+  paused = screen.after("p", 0)
+  expect paused.contains("paused") and paused.contains(" 0 training steps")
+  expect screen.after(arrow, 5) == paused
+}
+
+test "a number of steps that has finished comes back at once, and plays from the start" {
+  var screen = Screen.new(quick)
+  shorter = screen.after("", 1)
+  longer = screen.after(right, 1)
+  pause = each("", "p")
+  for (arrow, expected) in [(left, shorter), (right, longer)] {
+    _ = screen.after("", 5)
+    expect screen.after(pause + arrow, 0) == expected
+  }
+}
+
+test "the number stays as the table shrinks and grows, and only its results are listed" {
+  var doubled = Screen.new(quick), direct = Screen.new(Settings { ..quick, steps: 400 })
+  for keys in ["", down, up + right] {
+    _ = doubled.after("", 1)
+    _ = doubled.after(keys, 0)
+  }
+
+  for keys in ["", down, up] {
+    expect doubled.after(keys, 0) == direct.after(keys, 0)
+    expect doubled.after("", 1) == direct.after("", 1)
+  }
+}
+
+test "after Right during training, the panel shows the progress toward the new number" {
+  set_time_limit(120s)
+  var doubled = Screen.new(usual), direct = Screen.new(Settings { ..usual, steps: 4_000_000 })
+  _ = doubled.after("", 1)
+  training = doubled.after(right, 1)
+  expect training.contains(" 1,000,000 steps") and training == direct.after("", 1)
+}
+
+test "the bottom line names all seven keys at 80 columns, in training, replay and pause" {
+  var screen = Screen.new(quick)
+  for (keys, ticks) in [("", 0), ("", 1), ("p", 0)] {
+    expect screen.after(keys, ticks).lines()[23]
+      == "down shrink  up grow  right train more  left less  p pause  r replay  q quit"
+  }
 }
