@@ -58,6 +58,24 @@ test "the memory that's shown is the table's, at four bytes a slot" with scenari
   })
 }
 
+test "a sweep can train for just two steps" with scenarios {
+  with_tool(() => {
+    expect run_command("sweep --slots 3 --steps 2 --seed 1") == CommandResult {
+      stdout: """
+        2 training steps, seed 1
+
+        slots  memory  pairs/slot  colliding  finished  upright
+            3    12 B         3.0       100%        0%    1.3 s  ▌
+            1     4 B         9.0       100%        0%    1.3 s  ▌
+
+        A pair is a tile and an action that the rider tried. It collides if it shares
+        its slot. Upright is the mean of 100 test rides, which finish at 60 s.
+
+        """,
+    }
+  })
+}
+
 test "the largest table has 1,048,576 slots" with scenarios {
   with_tool(() => {
     expect run_command("sweep --slots 1048576 --steps 0 --seed 1") == CommandResult {
@@ -113,6 +131,10 @@ test "the dial is the default, and ends with q or Ctrl-C" with scenarios {
     process.type_text(key)
     expect process.wait_for_exit(1s) == exit_code
   })
+}
+
+test "--steps stops where Right does, at 2 to the 56th" with scenarios {
+  with_tool(() => expect_refused("dial --steps 72057594037927937", "--steps"))
 }
 
 test "with no terminal, the dial points to sweep" with scenarios {

@@ -52,6 +52,9 @@ class Dial:
 
 
 DOWN = b"\x1b[B"
+RIGHT = b"\x1b[C"
+LEFT = b"\x1b[D"
+REDRAW = b"\x0c"  # Without Ctrl-L, only the characters that have changed are sent.
 
 # The dial trains in slices, and has to get the times that a sweep gets.
 sweep = subprocess.check_output([os.environ["PROGRAM"], "sweep", "--slots", "2048"])
@@ -66,6 +69,21 @@ dial = Dial("--slots", "1048576", "--steps", str(2**56))
 dial.press(b"", b"1,048,576 slots")
 dial.press(DOWN, b"524,288 slots")
 dial.quit()
+
+# Four times the training helps a small table.
+dial = Dial("--slots", "4096")
+dial.read_until(b"quit")
+dial.press(RIGHT + RIGHT + DOWN, b"52.4 s on average, 72% last 60 s")
+dial.press(LEFT + LEFT, b"38.1 s on average")
+dial.quit()
+
+# Right goes as far as --steps does, and the keys still work there.
+for first, last in [(2**55, 2**56), (2**55 + 1, 2**55 + 1)]:
+    dial = Dial("--steps", str(first))
+    dial.read_until(b"quit")
+    dial.press(RIGHT + RIGHT + DOWN + REDRAW, b"32,768 slots")
+    dial.press(REDRAW, f"{last:,} training steps, seed 1".encode())
+    dial.quit()
 
 # The hint comes and goes with no key pressed, and the replay stays where it was paused.
 HINT = "Enlarge to 80x24 for the full view"

@@ -22,6 +22,22 @@ diff - usual <<'END'
 Enough: 3,328 slots (13.0 KiB)
 END
 
+"$PROGRAM" enough --steps 500000 > shorter
+diff - shorter <<'END'
+500,000 training steps, seed 1, 5 riders, goal 90%
+
+ slots     memory  colliding   worst  upright    best  kept
+98,304  384.0 KiB         0%  56.4 s   57.5 s  58.9 s  100%  collision-free
+65,536  256.0 KiB        21%  53.2 s   55.3 s  57.1 s   96%  meets
+32,768  128.0 KiB        39%  53.5 s   54.7 s  56.9 s   95%  meets
+16,384   64.0 KiB        65%  50.2 s   53.0 s  55.6 s   92%  meets
+15,360   60.0 KiB        67%  49.5 s   53.4 s  56.2 s   92%  meets
+14,336   56.0 KiB        67%  47.4 s   50.6 s  53.6 s   87%  misses
+ 8,192   32.0 KiB        87%  48.3 s   51.6 s  56.2 s   89%  misses
+
+Enough: 15,360 slots (60.0 KiB)
+END
+
 # The number of cores changes which sizes are trained ahead, and nothing that's printed.
 figures() { STET_CORES=$1 "$PROGRAM" enough --steps 20000 --goal 30 --riders "$2" --csv; }
 figures 1 3 > three

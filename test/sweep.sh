@@ -21,3 +21,26 @@ cmp first second
 # The largest table, and the largest seed.
 "$PROGRAM" sweep --slots 1048576 --seed 18446744073709551615 > largest
 [ "$(upright largest 1,048,576)" -ge 55 ]
+
+# The options from README.md's example.
+"$PROGRAM" sweep --slots 3000 --steps 500000 --seed 7 > example
+diff - example <<'END'
+500,000 training steps, seed 7
+
+slots    memory  pairs/slot  colliding  finished  upright
+3,000  11.7 KiB         6.3        99%       24%   34.8 s  ███████████▋
+1,500   5.9 KiB        12.1       100%       13%   27.7 s  █████████▎
+  750   2.9 KiB        21.6       100%        0%    7.5 s  ██▌
+  375   1.5 KiB        40.9       100%        0%    6.3 s  ██▏
+  187     748 B        67.1       100%        0%    3.6 s  █▎
+   93     372 B       143.2       100%        0%    3.8 s  █▍
+   46     184 B       315.9       100%        0%    2.1 s  ▊
+   23      92 B       622.0       100%        0%    2.1 s  ▊
+   11      44 B      1336.6       100%        0%    1.6 s  ▋
+    5      20 B      3040.8       100%        0%    2.5 s  ▉
+    2       8 B      5014.0       100%        0%    2.1 s  ▊
+    1       4 B      2305.0       100%        0%    1.3 s  ▌
+
+A pair is a tile and an action that the rider tried. It collides if it shares
+its slot. Upright is the mean of 100 test rides, which finish at 60 s.
+END
