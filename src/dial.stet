@@ -18,8 +18,30 @@ pub type Dial {
   pub readonly tick: Size = 0,
   pub is_paused: Bool = false,
 } where position < notches.size
+  claim comes_from_doubling(@trainer.settings.steps, @first_steps)
+  claim @trainer.settings.mapping.slot_count() == @notches[@position].slot_count
+  claim every method { @first_steps == old @first_steps }
+
+// The most that `--steps` accepts. Only claims use this, since it's also the largest Size.
+const max_steps_accepted = 72_057_594_037_927_936
+
+// Whether steps is first, doubled zero or more times.
+spec fn comes_from_doubling(steps: Int, first: Int) -> Bool {
+  claim if result { steps >= first }
+
+  steps == first or (steps > 0 and steps % 2 == 0 and comes_from_doubling(steps / 2, first))
+}
+
+spec fn Dial.has_size_and_seed_of(self, other: Dial) -> Bool {
+  @position == other.position
+    and @notch().slot_count == other.notch().slot_count
+    and @trainer.settings.mapping.slot_count() == other.trainer.settings.mapping.slot_count()
+    and @trainer.settings.seed == other.trainer.settings.seed
+}
 
 pub fn Dial.new(settings: Settings) -> Dial {
+  claim result.first_steps == settings.steps and result.trainer.settings == settings
+
   Dial {
     notches: experiment.halvings(settings.mapping.slot_count())
       .map(slot_count => Notch { slot_count }),
@@ -45,11 +67,25 @@ pub fn Dial.grow(edit self) {
 }
 
 pub fn Dial.double_steps(edit self) {
+  claim @has_size_and_seed_of(old self)
+  claim if 0 < 2 * old @steps() <= max_steps_accepted {
+    @steps() == 2 * old @steps()
+  } else {
+    identical(self, old self)
+  }
+
   // `--steps` accepts any Size.
   if @steps() > 0 and Size.of(2 * @steps()) is some(doubled) { @turn_to(@position, doubled) }
 }
 
 pub fn Dial.undo_doubling(edit self) {
+  claim @has_size_and_seed_of(old self)
+  claim if old @steps() == @first_steps {
+    identical(self, old self)
+  } else {
+    2 * @steps() == old @steps()
+  }
+
   if @steps() > @first_steps { @turn_to(@position, @steps() / 2) }
 }
 
@@ -57,8 +93,15 @@ pub fn Dial.undo_doubling(edit self) {
 // the learning rate of every step depends on the total. If there's already an outcome, it's kept,
 // since training again would only repeat it.
 fn Dial.turn_to(edit self, position: Size, steps: Size) {
+  proved require comes_from_doubling(steps, @first_steps)
+
   @position = position
-  @trainer.restart(Settings { ..@trainer.settings, mapping: :hashed(@notch().slot_count), steps })
+  @trainer.restart(Settings {
+    ..@trainer.settings,
+    mapping: :hashed(@notches[position].slot_count),
+    steps,
+  })
+
   @is_paused = false
   @rewind()
 }

@@ -31,6 +31,7 @@ pub spec fn is_descending(sizes: [SlotCount]) -> Bool {
 // The sizes to try. Each is half of the one before, rounded down, and the last is 1.
 pub fn halvings(largest: SlotCount) -> List<SlotCount> {
   claim is_descending(result)
+  claim result.first() == largest
 
   var sizes: List<SlotCount> = [largest], size = largest
   while size > 1 {
