@@ -180,6 +180,17 @@ test "resizing brings the hint or takes it away, and leaves the dial as it would
   seed: u64,
   actions: List<Action>,
 ) {
+  expect_resizing_is_harmless(seed, actions.filter(action => action is not :train_more))
+}
+
+// Each Right doubles the training, so a long list of actions would take too long.
+type FewActions = List<Action> where it.size <= 12
+
+test "that holds as the training steps change too" (seed: u64, actions: FewActions) {
+  expect_resizing_is_harmless(seed, actions)
+}
+
+fn expect_resizing_is_harmless(seed: u64, actions: [Action]) {
   settings = Settings { ..quick, seed }
   var resized = Screen.new(settings), steady = Screen.new(settings), size = (80, 24)
   for action in actions {
