@@ -13,6 +13,12 @@ Down halves the table and trains a new rider, and Up goes back. `p` pauses the r
 it, and `q` quits. The rider is drawn in Braille dots, so the terminal's font needs those. If the
 terminal has fewer than 80 columns or 24 rows, the top line asks you to enlarge it.
 
+Would more practice make up for a small table? Right doubles the training steps, as far as `--steps`
+accepts, and Left takes back one doubling. Four times the training takes 2,048 slots from 38.1 s to
+52.4 s, but doesn't help 1,024. The number stays when you change the size, and the list of sizes shows
+the results for that number. Each number trains a new rider, because the learning rate falls over the
+whole of its training. Going back to any rider that has finished shows its result at once.
+
 Here are some rows of `sweep`. Nearly every tile can share its slot before the rider minds much:
 
      slots     memory  pairs/slot  colliding  finished  upright
@@ -130,6 +136,12 @@ length of training, in each call that returns. `stet prove --list-claims` prints
 - The size called enough was tried. It meets the goal, and so does every larger size in the results.
 - No smaller size in the results meets the goal. If no size is called enough, none of them met it.
 
+**The dial's training steps** (dial.stet)
+- They're always the number that the dial started with, doubled zero or more times, and at most 2^56.
+- Doubling gives exactly twice the steps. At 0, or if that would be over 2^56, it changes nothing.
+- Taking a doubling back gives exactly half. At the starting number, it changes nothing.
+- Neither changes the chosen size or the seed.
+
 The proofs stop at the hash, the physics and the rounding of measurements. The claims call the same
 code for those as the program does, so they wouldn't notice a slip there. They say nothing of the
 random draws, of how large an update an error leads to, or of speed.
@@ -154,7 +166,10 @@ random draws, of how large an update an error leads to, or of speed.
 - Which sizes the search tries, that it's compared with the collision-free table, and that training
   ahead changes nothing. It's checked against a plain search in src/search.tests. Putting its results
   into rows, a verdict and CSV is only tested too.
-- That the dial and the sweep restart the rider for each size.
+- That the dial and the sweep restart the rider for each size, and the dial for each number of steps.
+- That the dial shows the right rider's result, at once if that rider has finished before.
+- That the dial starts at `--steps`, that `--steps` also stops at 2^56, and that the number stays
+  when the size changes.
 - That the dial asks for more room just when the terminal is too small, and that resizing leaves the
   results, the chosen size and the pause alone.
 - The physics, the drawing, the keys and the options.
