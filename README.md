@@ -100,7 +100,7 @@ and with 100 riders about a minute and the same memory.
 
 ## What's proved
 These hold for every size of hashed table and for the collision-free one, for every seed and any
-length of training, in each call that returns. `stet prove --list-claims` prints the claims.
+length of training, unless the program panics or hangs. `stet prove --list-claims` prints the claims.
 
 **Slots** (tiles.stet, directory.stet)
 - Each tile and action make a pair of their own. Every pair is sent to a slot inside the
@@ -123,7 +123,7 @@ length of training, in each call that returns. `stet prove --list-claims` prints
 
 **The rider** (training.stet, journey.stet, ride.stet)
 - A new or restarted rider has every weight at 0 and no steps done. Training never restarts its table.
-- Training takes as many steps as it's asked to, up to `--steps`, and each has exactly one update.
+- Training takes as many steps as it's asked to, up to the rider's total. Each has exactly one update.
 - That update goes to the steps just taken: the tiles of the states that the physics led through,
   with the actions taken there. No step of an earlier ride earns anything.
 - Its error is Sarsa's, on the current weights: the penalty for a fall, or else the discounted value
@@ -136,26 +136,31 @@ length of training, in each call that returns. `stet prove --list-claims` prints
 - The size called enough was tried. It meets the goal, and so does every larger size in the results.
 - No smaller size in the results meets the goal. If no size is called enough, none of them met it.
 
+This says nothing of sizes that weren't tried. By default 3,328 slots are enough, yet 3,500 would miss.
+
 **The dial's training steps** (dial.stet)
 - They're always the number that the dial started with, doubled zero or more times, and at most 2^56.
 - Doubling gives exactly twice the steps. At 0, or if that would be over 2^56, it changes nothing.
 - Taking a doubling back gives exactly half. At the starting number, it changes nothing.
 - Neither changes the chosen size or the seed.
 
+That Right is the key that doubles, and Left the one that takes it back, is only tested.
+
 The proofs stop at the hash, the physics and the rounding of measurements. The claims call the same
 code for those as the program does, so they wouldn't notice a slip there. They say nothing of the
-random draws, of how large an update an error leads to, or of speed.
+random draws, of speed, or of how large an update is. So a rider that never learned would meet them.
 
 ## What the compiler checks
 - Training allocates nothing once the rider has been set up.
 - Choosing slots, training and test rides read no clock, no outside randomness and nothing else but
   their arguments. So the same state and action select the same slots, and the same seed and
-  settings give the same ride, if the training is divided up in the same way.
+  settings give the same ride, if the rider starts in fresh memory and its training is divided up in
+  the same way. The dial, `sweep` and `enough` reuse memory and divide training in their own ways, and
+  it's only tested that this changes no ride.
 
 ## What's only tested
-- That it makes no difference how training is divided up. So the dial, which trains in slices, and
-  the sweep, which uses all cores, get the same results, and a rider that reuses another's memory
-  ends up as a new one would.
+- That it makes no difference how training is divided up, or whether a rider reuses another's memory.
+  So the dial and the sweep get the same results, in any order of sizes and on any number of cores.
 - The rounding of measurements, the random draws, the choice between exploring and the best action,
   the learning rate, the scores and the crowding. Every weight, score and count is compared with the
   plain version in src/plain.tests, and test/answers.sh compares long sweeps with what the program
@@ -166,7 +171,7 @@ random draws, of how large an update an error leads to, or of speed.
 - Which sizes the search tries, that it's compared with the collision-free table, and that training
   ahead changes nothing. It's checked against a plain search in src/search.tests. Putting its results
   into rows, a verdict and CSV is only tested too.
-- That the dial and the sweep restart the rider for each size, and the dial for each number of steps.
+- That each size and number of steps gets a new rider, which finishes its training before it's scored.
 - That the dial shows the right rider's result, at once if that rider has finished before.
 - That the dial starts at `--steps`, that `--steps` also stops at 2^56, and that the number stays
   when the size changes.
