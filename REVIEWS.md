@@ -30,3 +30,38 @@ README.md or NOTES.md already allows each of these.
 
 At 80 columns, a 20-digit seed loses its end to an ellipsis from 10^12 steps on. That's most of a day's
 training, so it isn't counted.
+
+## 2027-01-07, a second review, of de6a619
+No bug was found. The two questions above are still open.
+
+### For the owner to decide
+README.md or NOTES.md already allows each of these.
+1. **Should a slip of one key lose a long training?** Start with `--steps 400000000`, wait 10 s, and
+   press Down and then Up. The panel went from 132,000,000 steps back to 1,000,000, with no warning.
+   NOTES.md has this as a rule, but Right now puts trainings of minutes within a few presses.
+2. **Should `enough` warn when the collision-free riders have barely learned?** `enough --steps 100`
+   prints "Enough: 2,048 slots", `--steps 1000` prints "Enough: 57,344 slots", and `--steps 10000`
+   says that 65,536 are "Not enough". The collision-free riders last only 1.8, 3.2 and 12.0 s there.
+   The table shows those times, but the verdict reads the same as one about good riders.
+
+### What was tried
+- **Long training against the textbook learner:** 136 riders of up to 8,000,000 steps, in tables from 1
+  to 1,048,575 slots and the collision-free one. The built program's CSV matched src/plain.tests,
+  run as a program of its own, in every figure.
+- **The same ride elsewhere:** `sweep` and `enough` printed the same under valgrind's emulated
+  processor, and after being stopped and continued.
+- **Seeds and the hash:** 100 seeds at 13 tables. No default rider lasted under 57 s, neighbouring seeds
+  weren't correlated, and collisions were within four points of what chance gives. Over 20 sets of
+  seeds, `enough` said 3,072 to 4,608 slots.
+- **The replay:** all 55,247 frames of 180 median rides, with all three endings, were checked by a
+  script for a missing rider, graph or remark.
+- **The terminal:** Ctrl-Z, `bg`, `fg` and a resize while suspended. Also pasted text, stray bytes,
+  arrows in their other encoding or split in two, a slow or stalled terminal, other values of TERM,
+  and closed or piped input and output. Ctrl-C, SIGTERM and SIGHUP end `sweep` and `enough` at once.
+- **Speed and memory:** the dial trained 10 to 15 million steps a second at each of 38 sizes, and took
+  7 MB after some 380 riders. README.md's times and memory for `sweep` and `enough` held.
+- **Options:** numbers with signs, commas or leading zeros, repeated options and two commands.
+
+Two things were seen and aren't counted. A rider that topples near the stage's edge can land with its
+head outside the picture. And after a paste's opening mark with no closing one, which a working
+terminal doesn't send, the dial ignores even `q` and Ctrl-C.
