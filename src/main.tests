@@ -158,6 +158,7 @@ test "with no training, one slot is enough" with scenarios {
              1        4 B          -  1.3 s    1.3 s  1.3 s  100%  meets
 
         Enough: 1 slot (4 B)
+        A size that isn't shown may miss the goal, even if it's larger.
 
         """,
     }
@@ -180,6 +181,7 @@ test "enough tries each size in a narrow gap once" with scenarios {
              3       12 B       100%  1.0 s    1.5 s   2.1 s   14%  misses
 
         Enough: 4 slots (16 B)
+        A size that isn't shown may miss the goal, even if it's larger.
 
         """,
     }
@@ -206,6 +208,7 @@ test "a size can keep more than 100%, and every eighth can meet the goal" with s
           500,001    1.9 MiB         1%  11.0 s   11.5 s  12.1 s   59%  misses
 
         Enough: 562,501 slots (2.1 MiB)
+        A size that isn't shown may miss the goal, even if it's larger.
 
         """,
     }
@@ -224,6 +227,25 @@ test "if the first size misses, it's not enough" with scenarios {
         65,536  256.0 KiB        20%  34.3 s   40.5 s  46.7 s   74%  misses
 
         Not enough: 65,536 slots (256.0 KiB)
+
+        """,
+    }
+  })
+}
+
+test "the size called enough comes with a warning about those that aren't shown" with scenarios {
+  with_tool(() => {
+    result = run_command("enough --slots 1 --steps 50000 --goal 1")
+    expect result == CommandResult {
+      stdout: """
+        50,000 training steps, seed 1, 5 riders, goal 1%
+
+         slots     memory  colliding   worst  upright    best  kept
+        98,304  384.0 KiB         0%  19.1 s   31.4 s  41.3 s  100%  collision-free
+             1        4 B       100%   1.3 s    1.3 s   1.4 s    4%  meets
+
+        Enough: 1 slot (4 B)
+        A size that isn't shown may miss the goal, even if it's larger.
 
         """,
     }

@@ -20,6 +20,19 @@ diff - usual <<'END'
  2,048    8.0 KiB        99%  35.8 s   39.6 s  50.5 s   66%  misses
 
 Enough: 3,328 slots (13.0 KiB)
+A size that isn't shown may miss the goal, even if it's larger.
+END
+
+# This size is larger than the one that's enough, and it misses.
+"$PROGRAM" enough --slots 3500 > rounded_up
+diff - rounded_up <<'END'
+2,000,000 training steps, seed 1, 5 riders, goal 90%
+
+ slots     memory  colliding   worst  upright    best  kept
+98,304  384.0 KiB         0%  59.3 s   59.7 s  60.0 s  100%  collision-free
+ 3,500   13.7 KiB        99%  48.6 s   51.0 s  52.1 s   85%  misses
+
+Not enough: 3,500 slots (13.7 KiB)
 END
 
 "$PROGRAM" enough --steps 500000 > shorter
@@ -36,6 +49,7 @@ diff - shorter <<'END'
  8,192   32.0 KiB        87%  48.3 s   51.6 s  56.2 s   89%  misses
 
 Enough: 15,360 slots (60.0 KiB)
+A size that isn't shown may miss the goal, even if it's larger.
 END
 
 # The number of cores changes which sizes are trained ahead, and nothing that's printed.
