@@ -1,4 +1,5 @@
 import random
+import ./report
 import ./trial { Tally }
 
 expect eighths_between(2048, 4096) == [3840, 3584, 3328, 3072, 2816, 2560, 2304]
@@ -85,5 +86,26 @@ test "it agrees with a plain search, however many sizes are trained ahead" (
 test "it agrees in small tables, whose eighths repeat" {
   for largest in 1..=40 {
     for seed in 0..30 { expect_plain_search(largest, 1 + seed % 4, u64(seed)) }
+  }
+}
+
+// The lines that `enough` prints after its table.
+fn Search.closing_lines(self) -> List<Text> {
+  troupe = Troupe { rider_count: @yardstick.riders.size, first_seed: 1, steps: 0 }
+  text = report.enough_table(troupe, self)
+  text.split_text("\n\n").list()[2].lines().map(line => Text(line))
+}
+
+test "a size is never called enough without a warning about the others, and only then" (
+  largest: SlotCount,
+  seed: u64,
+) {
+  search = made_up_search(largest, 90, 1, size => erratic_steps(size, seed))
+  lines = search.closing_lines()
+  warning = "A size that isn't shown may miss the goal, even if it's larger."
+  if erratic_steps(largest, seed) >= 900 {
+    expect lines[0].starts_with("Enough: ") and lines.find(warning) == 1
+  } else {
+    expect lines[0].starts_with("Not enough: ") and not lines.has(warning)
   }
 }
