@@ -56,6 +56,7 @@ each of the 98,304 possible pairs. It needs no terminal.
      2,048    8.0 KiB        99%  35.8 s   39.6 s  50.5 s   66%  misses
 
     Enough: 3,328 slots (13.0 KiB)
+    A size that isn't shown may miss the goal, even if it's larger.
 
 | Column | What it shows |
 |-|-|
@@ -69,7 +70,8 @@ A size *meets* the goal if it kept at least that much. The search halves `--slot
 misses or 1 has met. Then it goes down from the last size that met toward the one that missed, by
 eighths of the gap, and stops at the first miss. The answer is the smallest size that met. If `--slots`
 itself misses, the verdict is "Not enough". Results don't fall steadily with size, so a size that
-wasn't tried may do better or worse than its neighbours.
+wasn't tried may do better or worse than its neighbours. That's why a warning follows every "Enough":
+rounding 3,328 up to 3,500 or 4,000 keeps only 85% or 89%.
 
 It takes `--slots`, `--steps` and `--seed`, and three options of its own:
 - `--riders N` is the riders per table, from 1 to 100, and 5 by default. Their seeds count up from

@@ -72,7 +72,10 @@ fn trial_row(finished: Search, tried: Trial, remark: Str) -> List<Text> {
 fn verdict(finished: Search) -> Text {
   slot_count = finished.enough()
     else return "Not enough: {slots_and_memory(finished.trials()[0].slot_count())}"
-  "Enough: {slots_and_memory(slot_count)}"
+  """
+    Enough: {slots_and_memory(slot_count)}
+    A size that isn't shown may miss the goal, even if it's larger.
+    """
 }
 
 fn slots_and_memory(slot_count: Int) -> Text {
