@@ -159,6 +159,7 @@ test "with no training, one slot is enough" with scenarios {
 
         Enough: 1 slot (4 B)
         A size that isn't shown may miss the goal, even if it's larger.
+        Even the collision-free riders average under 30 s, so try more --steps.
 
         """,
     }
@@ -182,6 +183,7 @@ test "enough tries each size in a narrow gap once" with scenarios {
 
         Enough: 4 slots (16 B)
         A size that isn't shown may miss the goal, even if it's larger.
+        Even the collision-free riders average under 30 s, so try more --steps.
 
         """,
     }
@@ -209,6 +211,7 @@ test "a size can keep more than 100%, and every eighth can meet the goal" with s
 
         Enough: 562,501 slots (2.1 MiB)
         A size that isn't shown may miss the goal, even if it's larger.
+        Even the collision-free riders average under 30 s, so try more --steps.
 
         """,
     }
@@ -246,6 +249,71 @@ test "the size called enough comes with a warning about those that aren't shown"
 
         Enough: 1 slot (4 B)
         A size that isn't shown may miss the goal, even if it's larger.
+
+        """,
+    }
+  })
+}
+
+test "if no rider has learned to ride, it asks for more steps after Enough" with scenarios {
+  with_tool(() => {
+    result = run_command("enough --steps 100")
+    expect result == CommandResult {
+      stdout: """
+        100 training steps, seed 1, 5 riders, goal 90%
+
+         slots     memory  colliding  worst  upright   best  kept
+        98,304  384.0 KiB         0%  1.6 s    1.8 s  2.1 s  100%  collision-free
+        65,536  256.0 KiB         0%  1.4 s    1.7 s  1.9 s   91%  meets
+        32,768  128.0 KiB         0%  1.4 s    1.7 s  1.9 s   94%  meets
+        16,384   64.0 KiB         0%  1.4 s    1.7 s  1.8 s   92%  meets
+         8,192   32.0 KiB         0%  1.3 s    1.7 s  1.9 s   90%  meets
+         4,096   16.0 KiB         2%  1.2 s    1.7 s  2.4 s   94%  meets
+         2,048    8.0 KiB         7%  1.3 s    2.0 s  2.5 s  107%  meets
+         1,920    7.5 KiB         8%  1.0 s    1.3 s  1.8 s   71%  misses
+         1,024    4.0 KiB        18%  1.1 s    1.4 s  2.0 s   76%  misses
+
+        Enough: 2,048 slots (8.0 KiB)
+        A size that isn't shown may miss the goal, even if it's larger.
+        Even the collision-free riders average under 30 s, so try more --steps.
+
+        """,
+    }
+  })
+}
+
+test "it asks for more steps after Not enough too" with scenarios {
+  with_tool(() => {
+    result = run_command("enough --steps 10000")
+    expect result == CommandResult {
+      stdout: """
+        10,000 training steps, seed 1, 5 riders, goal 90%
+
+         slots     memory  colliding  worst  upright    best  kept
+        98,304  384.0 KiB         0%  6.4 s   12.0 s  25.1 s  100%  collision-free
+        65,536  256.0 KiB         7%  5.1 s    6.1 s   7.2 s   50%  misses
+
+        Not enough: 65,536 slots (256.0 KiB)
+        Even the collision-free riders average under 30 s, so try more --steps.
+
+        """,
+    }
+  })
+}
+
+test "it asks for more steps if the mean only rounds to 30 s" with scenarios {
+  with_tool(() => {
+    result = run_command("enough --slots 1 --steps 50000 --seed 568 --riders 1")
+    expect result == CommandResult {
+      stdout: """
+        50,000 training steps, seed 568, 1 rider, goal 90%
+
+         slots     memory  colliding   worst  upright    best  kept
+        98,304  384.0 KiB         0%  30.0 s   30.0 s  30.0 s  100%  collision-free
+             1        4 B       100%   1.4 s    1.4 s   1.4 s    4%  misses
+
+        Not enough: 1 slot (4 B)
+        Even the collision-free riders average under 30 s, so try more --steps.
 
         """,
     }
