@@ -1,6 +1,6 @@
 import random
 import ./report
-import ./trial { Tally }
+import ./trial { RiderCount, Tally }
 
 expect eighths_between(2048, 4096) == [3840, 3584, 3328, 3072, 2816, 2560, 2304]
 expect eighths_between(12, 25) == [23, 21, 20, 18, 16, 15, 13]
@@ -16,9 +16,12 @@ fn made_up_search(
 ) -> Search {
   run_with(largest, goal, sizes_at_once, mappings => mappings.map(mapping => {
     steps_upright = if mapping is :hashed(size) { steps_at(size) } else { 1000 }
-    rider = Tally { seed: 1, pairs: 0, colliding_pairs: 0, finished_rides: 0, steps_upright }
-    Trial { mapping, riders: [rider] }
+    Trial { mapping, riders: [made_up_rider(steps_upright)] }
   }))
+}
+
+fn made_up_rider(steps_upright: Size) -> Tally {
+  Tally { seed: 1, pairs: 0, colliding_pairs: 0, finished_rides: 0, steps_upright }
 }
 
 fn Search.sizes(self) -> List<Int> { @trials().map(tried => Int(tried.slot_count())) }
@@ -108,4 +111,38 @@ test "a size is never called enough without a warning about the others, and only
   } else {
     expect lines[0].starts_with("Not enough: ") and not lines.has(warning)
   }
+}
+
+// A rider that averages 30 s takes this many steps in its 100 test rides, at 20 steps a second.
+const steps_for_30_seconds = 60_000
+
+type Surplus = Int where -30_000 <= it <= 30_000
+
+test "it asks for more steps exactly when the collision-free riders average under 30 s" (
+  rider_count: RiderCount,
+  drawn_surplus: Surplus,
+  seed: u64,
+) {
+  // Together they're this many steps over that average, and single riders fall on either side.
+  surplus = each(-1, 0, 1, drawn_surplus)
+  var steps = List.filled(rider_count, steps_for_30_seconds), rng = random.new(seed)
+  steps[0] += surplus
+  for number in 1..rider_count {
+    moved = rng.below(20_000) - 10_000
+    steps[number - 1] -= moved
+    steps[number] += moved
+  }
+
+  // The hashed riders fall at once or never, which decides the verdict.
+  hashed_steps = each(100, 2 * steps_for_30_seconds)
+  search = run_with(2, 90, 1, mappings => mappings.map(mapping => {
+    riders =
+      steps.map(free => made_up_rider(if mapping is :hashed(_) { hashed_steps } else { free }))
+    Trial { mapping, riders }
+  }))
+
+  advice = "Even the collision-free riders average under 30 s, so try more --steps."
+  lines = search.closing_lines()
+  expect lines.find(advice) == if surplus < 0 { some(lines.size - 1) } else { none }
+  expect not report.enough_csv(search).contains(advice)
 }
