@@ -26,6 +26,8 @@ None.
 15. The dial's training steps are always `--steps` doubled zero or more times, and never more than
     `--steps` accepts.
 16. Right and Left never change the chosen size or the seed.
+17. `enough` asks for more steps exactly when its collision-free riders average under 30 s, except
+    with `--csv`.
 
 ## Other rules
 - The table starts at 65,536 slots (256 KiB), and `--slots` is refused above 1,048,576 (4 MiB).

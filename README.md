@@ -73,6 +73,11 @@ itself misses, the verdict is "Not enough". Results don't fall steadily with siz
 wasn't tried may do better or worse than its neighbours. That's why a warning follows every "Enough":
 rounding 3,328 up to 3,500 or 4,000 keeps only 85% or 89%.
 
+Neither verdict means much if no rider has learned to ride. So if the collision-free riders' mean time
+upright is under 30 s, before it's rounded, the output ends with this line:
+
+    Even the collision-free riders average under 30 s, so try more --steps.
+
 It takes `--slots`, `--steps` and `--seed`, and three options of its own:
 - `--riders N` is the riders per table, from 1 to 100, and 5 by default. Their seeds count up from
   `--seed`, with 0 after the largest, and each faces its own seed's 100 test rides.
@@ -173,6 +178,8 @@ random draws, of speed, or of how large an update is. So a rider that never lear
 - Which sizes the search tries, that it's compared with the collision-free table, and that training
   ahead changes nothing. It's checked against a plain search in src/search.tests. Putting its results
   into rows, a verdict and CSV is only tested too.
+- That the warning follows just the verdict "Enough", and that `enough` asks for more steps just when
+  its collision-free riders average under 30 s.
 - That each size and number of steps gets a new rider, which finishes its training before it's scored.
 - That the dial shows the right rider's result, at once if that rider has finished before.
 - That the dial starts at `--steps`, that `--steps` also stops at 2^56, and that the number stays

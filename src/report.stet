@@ -10,6 +10,9 @@ import ./weights
 
 const sweep_bar_width = 20
 
+// If the collision-free riders average less than this, what's lacking is practice and not memory.
+const practiced_seconds = 30
+
 pub fn sweep_table(settings: Settings, outcomes: [Outcome]) -> Text {
   var rows: List<List<Text>> = [
     ["slots", "memory", "pairs/slot", "colliding", "finished", "upright", ""],
@@ -50,7 +53,7 @@ pub fn enough_table(troupe: Troupe, finished: Search) -> Text {
     {describe(troupe.steps, troupe.first_seed)}, {riders}, goal {finished.goal}%
 
     {unicode.format_table(rows, [:right, :right, :right, :right, :right, :right, :right, :left])}
-    {verdict(finished)}
+    {verdict(finished)}{practice_advice(finished.yardstick)}
     """
 }
 
@@ -76,6 +79,11 @@ fn verdict(finished: Search) -> Text {
     Enough: {slots_and_memory(slot_count)}
     A size that isn't shown may miss the goal, even if it's larger.
     """
+}
+
+fn practice_advice(yardstick: Trial) -> Text {
+  if not yardstick.averages_under(practiced_seconds) { return "" }
+  "\nEven the collision-free riders average under {practiced_seconds} s, so try more --steps."
 }
 
 fn slots_and_memory(slot_count: Int) -> Text {

@@ -1,7 +1,9 @@
 // A trial of one table: several riders train in it from nothing, each with a seed of its own.
 import ./experiment
+import ./ride
 import ./tiles { Mapping, SlotCount }
 import ./training { Settings, Trainer }
+import ./unicycle
 
 pub type RiderCount = Int where 1 <= it <= 100
 
@@ -31,6 +33,11 @@ pub data Trial { mapping: Mapping, riders: List<Tally> }
 pub fn Trial.slot_count(self) -> SlotCount { @mapping.slot_count() }
 
 pub fn Trial.steps_upright(self) -> Int { @riders.sum(rider => rider.steps_upright) }
+
+// It compares whole steps, so that nothing is rounded.
+pub fn Trial.averages_under(self, seconds: Int) -> Bool {
+  @steps_upright() < seconds * unicycle.steps_per_second * ride.test_ride_count * @riders.size
+}
 
 // The riders that every table gets.
 pub data Troupe { rider_count: RiderCount, first_seed: u64, steps: Size }
