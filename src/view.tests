@@ -312,3 +312,52 @@ test "the bottom line names all seven keys at 80 columns, in training, replay an
       == "down shrink  up grow  right train more  left less  p pause  r replay  q quit"
   }
 }
+
+// Trains the rider, and returns the screen at the last tick of its replay.
+fn Screen.at_end(edit self) -> Text {
+  @state.train(@state.steps())
+  outcome = @state.outcome() else panic("the rider has finished")
+  for _ in 1..replay.tick_count(outcome.score.typical) { @state.play() }
+  @text()
+}
+
+// How many columns the rider covers, from its first dot to its last. The stage's own row is the one
+// above the graph, whose middle row is labeled.
+fn rider_width(screen: Str) -> Int {
+  lines = screen.lines()
+  label_row = lines.find_where(line => line.starts_with("│lean")) else panic("there's a graph")
+  var columns = List<Int>()
+  for line in lines[..label_row - 2] {
+    for column, char in line.char_list() {
+      if char is '⠁'..='⣿' { columns.push(column) }
+    }
+  }
+
+  columns.sort()
+  columns[columns.size - 1] - columns[0] + 1
+}
+
+// From wheel to head, a rider on the floor is 31 dots long at 80 by 24, and 68 at 120 by 40. A
+// column has two dots.
+test "a rider that topples at the right of the stage shows at full length" {
+  set_time_limit(120s)
+  var screen = Screen.new(Settings { ..usual, mapping: :hashed(2048) })
+  small = screen.at_end()
+  screen.session.resize((120, 40))
+  large = screen.text()
+  for text in [small, large] {
+    expect text.contains("Splat!")
+    expect text.contains("37.9 of 37.9 s") and text.contains("38.1 s on average")
+  }
+
+  expect rider_width(small) is 16 | 17
+  expect rider_width(large) is 35 | 36
+}
+
+test "so does one that topples at the left" {
+  set_time_limit(120s)
+  var screen = Screen.new(Settings { ..usual, mapping: :hashed(512), seed: 3 })
+  text = screen.at_end()
+  expect text.contains("Splat!") and text.contains("6.5 of 6.5 s")
+  expect rider_width(text) is 16 | 17
+}
