@@ -36,83 +36,108 @@ const crank_length = 0.09
 const seat_height = 0.3
 const shoulder_height = 0.6
 const head_radius = 0.09
+const head_height = shoulder_height + 1.4 * head_radius
 const arm_length = 0.15
 const leg_length = 0.21
 
 // The lean at which the rider's head is on the floor.
 const flat_lean = 1.68
 
-pub fn draw_stage(edit frame: Frame, shown: Ride, tick: Size) {
-  var sketch = Sketch.new(frame.columns, frame.rows)
-  height = min(sketch.height() - 8.0, 0.4 * sketch.width())
-  if height <= 0.0 { return }
+// The picture's measurements, in dots.
+type Layout { width: F64, rider_height: F64 }
 
-  // The margins leave room to lean out over the edge.
-  middle = sketch.width() / 2.0
-  half_stage = middle - 0.4 * height
-  sketch.line(
-    Point { x: middle - half_stage, y: 3.0 },
-    Point { x: middle + half_stage, y: 3.0 },
-    :green,
-  )
+fn Layout.of(sketch: Sketch) -> Layout {
+  Layout { width: sketch.width(), rider_height: min(sketch.height() - 8.0, 0.4 * sketch.width()) }
+}
 
-  steps = so_far(shown, tick)
-  var state = copy steps[steps.size - 1].state
-  travel = state.position / unicycle.max_position * half_stage
-  var hub = Point { x: middle + travel, y: 4.5 + wheel_radius * height }
+// The margins leave room to lean out over the edge.
+fn Layout.half_stage(self) -> F64 { @width / 2.0 - 0.4 * @rider_height }
 
-  // The physics stops at a fall, so the rest of the way down is just for show.
-  overtime = F64(tick + 1 - steps.size)
-  match shown.fall() {
+// How the rider is drawn, in dots and radians. The wheel has rolled by `turn`.
+type Pose { hub: Point, height: F64, lean: F64, lean_rate: F64, turn: F64 }
+
+// The physics stops at a fall, so the rest of the way down is just for show. `overtime` counts the
+// ticks since the ride ended.
+fn Layout.pose(self, state: Unicycle, overtime: F64) -> Pose {
+  height = @rider_height
+  var lean = state.lean, drop = 0.0
+  match state.fall() {
     some(:toppled) => {
-      lean = min(state.lean.abs() + 0.03 * overtime * overtime, flat_lean)
-      state.lean = if state.lean < 0.0 { -lean } else { lean }
+      tilt = min(state.lean.abs() + 0.03 * overtime * overtime, flat_lean)
+      lean = if state.lean < 0.0 { -tilt } else { tilt }
     }
-    some(:off_stage) => hub.y -= 0.005 * height * overtime * overtime
+    some(:off_stage) => drop = 0.005 * height * overtime * overtime
     none => {}
   }
 
-  turn = travel / (wheel_radius * height)
-  draw_unicycle(edit sketch, hub, height, state.lean, turn)
-  head = draw_rider(edit sketch, hub, height, state, turn)
-  sketch.paint(edit frame)
-
-  words = remark(shown, tick)
-  beside_head =
-    ((head.x + 0.15 * height) / 2.0 + 1.0).to_int_clamped(0, max(frame.columns - words.size, 0))
-  above_head = ((sketch.height() - head.y - 0.15 * height) / 4.0).to_int_clamped(0, frame.rows - 1)
-  frame.put(beside_head, above_head, words, Style { color: :magenta, bold: true })
+  travel = state.position / unicycle.max_position * @half_stage()
+  hub = Point { x: @width / 2.0 + travel, y: 4.5 + wheel_radius * height - drop }
+  Pose { hub, height, lean, lean_rate: state.lean_rate, turn: travel / (wheel_radius * height) }
 }
 
-fn draw_unicycle(edit sketch: Sketch, hub: Point, height: F64, lean: F64, turn: F64) {
+// The point that's this far up the rider's body from the hub.
+fn Pose.along_body(self, length: F64) -> Point { @hub.toward(@lean, length * @height) }
+
+pub fn draw_stage(edit frame: Frame, shown: Ride, tick: Size) {
+  steps = so_far(shown, tick)
+  overtime = F64(tick + 1 - steps.size)
+  draw_scene(edit frame, steps[steps.size - 1].state, overtime, remark(shown, tick))
+}
+
+fn draw_scene(edit frame: Frame, state: Unicycle, overtime: F64, words: Str) {
+  var sketch = Sketch.new(frame.columns, frame.rows)
+  layout = Layout.of(sketch)
+  if layout.rider_height <= 0.0 { return }
+
+  middle = layout.width / 2.0
+  sketch.line(
+    Point { x: middle - layout.half_stage(), y: 3.0 },
+    Point { x: middle + layout.half_stage(), y: 3.0 },
+    :green,
+  )
+
+  pose = layout.pose(state, overtime)
+  draw_unicycle(edit sketch, pose)
+  draw_rider(edit sketch, pose)
+  sketch.paint(edit frame)
+  draw_words(edit frame, pose, words)
+}
+
+fn draw_words(edit frame: Frame, pose: Pose, words: Str) {
+  (head, gap) = (pose.along_body(head_height), 0.15 * pose.height)
+  column = ((head.x + gap) / 2.0 + 1.0).to_int_clamped(0, max(frame.columns - words.size, 0))
+  row = (F64(frame.rows) - (head.y + gap) / 4.0).to_int_clamped(0, frame.rows - 1)
+  frame.put(column, row, words, Style { color: :magenta, bold: true })
+}
+
+fn draw_unicycle(edit sketch: Sketch, pose: Pose) {
+  Pose { hub, height, turn, .. } = pose
   radius = wheel_radius * height
   sketch.circle(hub, radius, :cyan)
   sketch.line(hub.toward(turn, radius), hub.toward(turn + pi, radius), :cyan)
-  sketch.line(hub, hub.toward(lean, seat_height * height), :cyan)
+  sketch.line(hub, pose.along_body(seat_height), :cyan)
 }
 
-// Returns the center of the head.
-fn draw_rider(edit sketch: Sketch, hub: Point, height: F64, state: Unicycle, turn: F64) -> Point {
-  color = alarm_color(state.lean)
-  hip = hub.toward(state.lean, seat_height * height)
-  shoulder = hub.toward(state.lean, shoulder_height * height)
-  head = shoulder.toward(state.lean, 1.4 * head_radius * height)
+fn draw_rider(edit sketch: Sketch, pose: Pose) {
+  Pose { hub, height, lean, lean_rate, turn } = pose
+  color = alarm_color(lean)
+  hip = pose.along_body(seat_height)
+  shoulder = pose.along_body(shoulder_height)
   sketch.line(hip, shoulder, color)
-  sketch.circle(head, head_radius * height, color)
+  sketch.circle(pose.along_body(head_height), head_radius * height, color)
 
   // The arms fly up against the way that the rider is tipping.
-  flail = (state.lean_rate * 0.8).clamp(-0.9, 0.9)
+  flail = (lean_rate * 0.8).clamp(-0.9, 0.9)
   for side in [-1.0, 1.0] {
-    elbow = shoulder.toward(state.lean + side * 1.9 - flail, arm_length * height)
+    elbow = shoulder.toward(lean + side * 1.9 - flail, arm_length * height)
     sketch.line(shoulder, elbow, color)
-    sketch.line(elbow, elbow.toward(state.lean + side * 1.1 - flail, arm_length * height), color)
+    sketch.line(elbow, elbow.toward(lean + side * 1.1 - flail, arm_length * height), color)
   }
 
   foot = hub.toward(turn, crank_length * height)
-  knee = hip.toward(state.lean + 2.0 + 0.35 * -(turn - state.lean).cos(), leg_length * height)
+  knee = hip.toward(lean + 2.0 + 0.35 * -(turn - lean).cos(), leg_length * height)
   sketch.line(hip, knee, color)
   sketch.line(knee, foot, color)
-  head
 }
 
 fn alarm_color(lean: F64) -> Color {
