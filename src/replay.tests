@@ -1,3 +1,5 @@
+import random
+import ./luck { within_either_way }
 import ./training { Settings, Trainer }
 import ./weights { Weights }
 
@@ -64,4 +66,77 @@ test "any moment can be drawn at any size" (seed: u64, tick: u8, columns: Side, 
   var frame = Frame.new((columns, rows))
   draw_stage(edit frame, untrained_ride(seed), tick)
   draw_wobble(edit frame, untrained_ride(seed), tick)
+}
+
+// The dots in each cell of a row, as bits. A letter has none.
+fn dots_in(line: Str) -> List<Int> {
+  line.char_list().map(char => if char is '⠁'..='⣿' { Int(char) - 0x2800 } else { 0 })
+}
+
+// The rider has its full size, and every dot of its head and its wheel ends up on the screen.
+fn expect_head_and_wheel(size: (Size, Size), state: Unicycle, overtime: Int, words: Str) {
+  var outlines = Sketch.new(size.0, size.1)
+  pose = Layout.of(outlines).pose(state, F64(overtime))
+  expect pose.height == min(outlines.height() - 8.0, 0.4 * outlines.width())
+  for (center, part) in [(pose.along_body(head_height), head_radius), (pose.hub, wheel_radius)] {
+    radius = part * pose.height
+    expect center.x - radius >= 0.0 and center.x + radius < outlines.width()
+    expect center.y - radius >= 0.0 and center.y + radius < outlines.height()
+    outlines.circle(center, radius, :usual)
+  }
+
+  var wanted = Frame.new(size), drawn = Frame.new(size)
+  outlines.paint(edit wanted)
+  draw_scene(edit drawn, state, F64(overtime), words)
+  picture = drawn.text()
+  expect picture.contains(words)
+  drawn_lines = picture.lines()
+  for row, line in wanted.text().lines() {
+    shown = dots_in(drawn_lines[row].pad_end(size.0))
+    for column, dots in dots_in(line) { expect (shown[column] & dots) == dots }
+  }
+}
+
+// Tries the state with all that the rider may say in it, and follows a topple to the floor.
+fn expect_whole_rider(size: (Size, Size), state: Unicycle) {
+  match state.fall() {
+    none => for words in ["", "hic!", "Ta-da!"] { expect_head_and_wheel(size, state, 0, words) }
+    some(:toppled) => {
+      expect_head_and_wheel(size, state, 0, "hic!")
+      for overtime in [1, 2, 3, 4, 5, 6, 7, aftermath_ticks] {
+        expect_head_and_wheel(size, state, overtime, "Splat!")
+      }
+    }
+    some(:off_stage) => {}
+  }
+}
+
+// The picture has 47 columns and 10 rows at 80 by 24.
+type Columns = Size where 47 <= it <= 500
+type Rows = Size where 10 <= it <= 100
+
+// The step that topples a rider can also take it past the stage's edge.
+test "the head and the wheel are whole, wherever the rider is and however it leans" (
+  columns: Columns,
+  rows: Rows,
+  seed: u64,
+) {
+  set_time_limit(120s)
+  var rng = random.new(seed)
+  for place in [-unicycle.max_position, 0.0, unicycle.max_position] {
+    expect_whole_rider((columns, rows), Unicycle {
+      lean: within_either_way(edit rng, 2.0 * unicycle.max_lean),
+      lean_rate: within_either_way(edit rng, 3.0),
+      position: place + within_either_way(edit rng, 2.0),
+    })
+  }
+}
+
+test "that holds all along the stage, in the smallest, a wide and a tall picture" {
+  set_time_limit(120s)
+  size: (Size, Size) = each((47, 10), (200, 10), (47, 30))
+  lean = each(-0.51, -0.5, -0.25, 0.0, 0.25, 0.5, 0.51)
+  for tenths in -42..=42 {
+    expect_whole_rider(size, Unicycle { lean, position: F64(tenths) / 10.0 })
+  }
 }
