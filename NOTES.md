@@ -28,6 +28,8 @@ None.
 16. Right and Left never change the chosen size or the seed.
 17. `enough` asks for more steps exactly when its collision-free riders average under 30 s, except
     with `--csv`.
+18. At 80x24 or larger, the rider's head and wheel are wholly in the picture, unless it has ridden off
+    the stage.
 
 ## Other rules
 - The table starts at 65,536 slots (256 KiB), and `--slots` is refused above 1,048,576 (4 MiB).
@@ -44,7 +46,9 @@ None.
   still pauses its replay at the start.
 - While the dial trains, it draws and reads the keys after each million steps.
 - The replay is the test ride of median length, at real speed, and it loops. The last of a fall is
-  drawn for show, and isn't counted as time upright.
+  drawn for show, and isn't counted as time upright. A rider that rides off the stage drops out of sight.
+- Where a rider's head or wheel would leave the picture at a side, the wheel is drawn rolled back until
+  they fit. At 80x24 or larger, the rider's words never cover either of them.
 - In a small terminal, "Enlarge to 80x24 for the full view" replaces the program's name, in training,
   replay and pause alike. The steps and seed stay at the right if they fit whole after a space, and
   are otherwise left out. Below 34 columns the hint is cut at its right, with no ellipsis. `sweep`

@@ -186,6 +186,7 @@ random draws, of speed, or of how large an update is. So a rider that never lear
   when the size changes.
 - That the dial asks for more room just when the terminal is too small, and that resizing leaves the
   results, the chosen size and the pause alone.
+- That at 80 by 24 or more, the rider's head and wheel show whole unless it has ridden off the stage.
 - The physics, the drawing, the keys and the options.
 
 ## What's checked at run time

@@ -40,6 +40,9 @@ const head_height = shoulder_height + 1.4 * head_radius
 const arm_length = 0.15
 const leg_length = 0.21
 
+// The head and the wheel stay this far from the picture's sides.
+const clearance = 0.04
+
 // The lean at which the rider's head is on the floor.
 const flat_lean = 1.68
 
@@ -70,9 +73,18 @@ fn Layout.pose(self, state: Unicycle, overtime: F64) -> Pose {
     none => {}
   }
 
-  travel = state.position / unicycle.max_position * @half_stage()
+  travel = @keep_in_sight(state.position / unicycle.max_position * @half_stage(), lean)
   hub = Point { x: @width / 2.0 + travel, y: 4.5 + wheel_radius * height - drop }
   Pose { hub, height, lean, lean_rate: state.lean_rate, turn: travel / (wheel_radius * height) }
+}
+
+// The margins have no room for a fallen rider. So near an edge the wheel rolls back, as far as it
+// takes to keep itself and the head in the picture. `travel` is from the middle.
+fn Layout.keep_in_sight(self, travel: F64, lean: F64) -> F64 {
+  head_offset = head_height * lean.sin()
+  left = max(wheel_radius, head_radius - head_offset) + clearance
+  right = max(wheel_radius, head_radius + head_offset) + clearance
+  travel.clamp(left * @rider_height - @width / 2.0, @width / 2.0 - right * @rider_height)
 }
 
 // The point that's this far up the rider's body from the hub.
@@ -103,10 +115,16 @@ fn draw_scene(edit frame: Frame, state: Unicycle, overtime: F64, words: Str) {
   draw_words(edit frame, pose, words)
 }
 
+// Words hide the dots under them. So they go beside the head, on its left if the right has no room,
+// and never as low as the wheel.
 fn draw_words(edit frame: Frame, pose: Pose, words: Str) {
   (head, gap) = (pose.along_body(head_height), 0.15 * pose.height)
-  column = ((head.x + gap) / 2.0 + 1.0).to_int_clamped(0, max(frame.columns - words.size, 0))
-  row = (F64(frame.rows) - (head.y + gap) / 4.0).to_int_clamped(0, frame.rows - 1)
+  on_right = ((head.x + gap) / 2.0 + 1.0).to_int_clamped(0, frame.columns)
+  on_left = ((head.x - gap) / 2.0 - F64(words.size)).to_int_clamped(0, frame.columns)
+  column = if on_right + words.size <= frame.columns { on_right } else { on_left }
+
+  above_wheel = pose.hub.y + wheel_radius * pose.height + 4.0
+  row = (F64(frame.rows) - max(head.y + gap, above_wheel) / 4.0).to_int_clamped(0, frame.rows - 1)
   frame.put(column, row, words, Style { color: :magenta, bold: true })
 }
 
