@@ -240,6 +240,26 @@ test "Right stops at the most steps that --steps accepts" {
   }
 }
 
+test "the name gives way when Right makes the steps and seed too long for it" {
+  var screen = Screen.new(Settings { ..usual, steps: 500_000_000_000, seed: u64.max_value() })
+  expect screen.top_line_after("")
+    == "The Drunken Unicyclist 500,000,000,000 training steps, seed 18446744073709551615"
+
+  details = "1,000,000,000,000 training steps, seed 18446744073709551615"
+  expect screen.top_line_after(right) == " ".repeat(21) + details
+  screen.session.resize((81, 24))
+  expect screen.top_line_after("") == " ".repeat(22) + details
+  screen.session.resize((82, 24))
+  expect screen.top_line_after("") == "The Drunken Unicyclist {details}"
+}
+
+test "the most steps and the largest seed show whole at 80 by 24" {
+  var screen =
+    Screen.new(Settings { ..usual, steps: 72_057_594_037_927_936, seed: u64.max_value() })
+  expect screen.top_line_after("")
+    == " ".repeat(16) + "72,057,594,037,927,936 training steps, seed 18446744073709551615"
+}
+
 test "an arrow that does nothing leaves the training alone" {
   set_time_limit(120s)
   var screen = Screen.new(Settings { ..usual, steps: 36_028_797_018_963_969 })
