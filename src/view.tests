@@ -153,11 +153,29 @@ fn Screen.expect_top_line(edit self, columns: Int, rows: Int) {
   request = "Enlarge to 80x24 for the full view"
   details = report.describe(@state.trainer.settings.steps, @state.trainer.settings.seed)
   if columns >= 80 and rows >= 24 {
-    expect line.starts_with("The Drunken Unicyclist") and not text.contains("Enlarge")
+    name = if "The Drunken Unicyclist {details}".size <= columns {
+      "The Drunken Unicyclist"
+    } else {
+      ""
+    }
+
+    expect line == name + details.pad_start(columns - name.size) and not text.contains("Enlarge")
   } else if "{request} {details}".size <= columns {
     expect line == request + details.pad_start(columns - request.size)
   } else {
     expect line == request.first_bytes(columns).trim_end()
+  }
+}
+
+// The lengths of the steps and the seed decide what fits, so every length of each is tried.
+test "the top line follows its rule, however long the steps and the seed are" {
+  (columns, rows) = (each(79, 80, 81, 82, 86, 87, 98, 99), each(23, 24))
+  for steps_power in 0..17 {
+    for seed_power in 0..20 {
+      settings = Settings { ..quick, steps: 10.pow(steps_power), seed: u64(10).pow(seed_power) }
+      var screen = Screen.new(settings, (columns, rows))
+      screen.expect_top_line(columns, rows)
+    }
   }
 }
 
