@@ -30,6 +30,7 @@ None.
     with `--csv`.
 18. At 80x24 or larger, the rider's head and wheel are wholly in the picture, unless it has ridden off
     the stage.
+19. At 80x24 or larger, the top line shows the training steps and the seed whole.
 
 ## Other rules
 - The table starts at 65,536 slots (256 KiB), and `--slots` is refused above 1,048,576 (4 MiB).
@@ -49,6 +50,8 @@ None.
   drawn for show, and isn't counted as time upright. A rider that rides off the stage drops out of sight.
 - Where a rider's head or wheel would leave the picture at a side, the wheel is drawn rolled back until
   they fit. At 80x24 or larger, the rider's words never cover either of them.
+- At 80x24 or larger, the steps and seed are at the right of the top line. The program's name is at
+  its left if it fits whole with a space after it, and is otherwise left out.
 - In a small terminal, "Enlarge to 80x24 for the full view" replaces the program's name, in training,
   replay and pause alike. The steps and seed stay at the right if they fit whole after a space, and
   are otherwise left out. Below 34 columns the hint is cut at its right, with no ellipsis. `sweep`

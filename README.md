@@ -187,6 +187,7 @@ random draws, of speed, or of how large an update is. So a rider that never lear
 - That the dial asks for more room just when the terminal is too small, and that resizing leaves the
   results, the chosen size and the pause alone.
 - That at 80 by 24 or more, the rider's head and wheel show whole unless it has ridden off the stage.
+- That at 80 by 24 or more, the top line shows the training steps and the seed whole.
 - The physics, the drawing, the keys and the options.
 
 ## What's checked at run time

@@ -56,13 +56,16 @@ fn handle_keys(edit state: Dial) {
   if ui.is_pressed(:char('q'), help: "quit") { ui.quit() }
 }
 
+// If the title and the details don't both fit, a full view keeps the details, and a small one its
+// hint.
 fn top_line(settings: Settings, columns: Size, rows: Size) {
   has_room = columns >= full_columns and rows >= full_rows
   title = if has_room { "The Drunken Unicyclist" } else { hint.first_bytes(columns) }
   details = report.describe(settings.steps, settings.seed)
+  both_fit = title.size + 1 + details.size <= columns
   ui.row(() => {
-    ui.label(title, style: Style { bold: true })
-    if has_room or hint.size + 1 + details.size <= columns {
+    if both_fit or not has_room { ui.label(title, style: Style { bold: true }) }
+    if both_fit or has_room {
       ui.spacer()
       ui.label(details, style: dim)
     }
