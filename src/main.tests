@@ -58,6 +58,25 @@ test "the memory that's shown is the table's, at four bytes a slot" with scenari
   })
 }
 
+test "a sweep's heading says 1 training step" with scenarios {
+  with_tool(() => {
+    result = run_command("sweep --slots 2 --steps 1")
+    expect result == CommandResult {
+      stdout: """
+        1 training step, seed 1
+
+        slots  memory  pairs/slot  colliding  finished  upright
+            2     8 B         4.0       100%        0%    1.3 s  ▌
+            1     4 B         8.0       100%        0%    1.3 s  ▌
+
+        A pair is a tile and an action that the rider tried. It collides if it shares
+        its slot. Upright is the mean of 100 test rides, which finish at 60 s.
+
+        """,
+    }
+  })
+}
+
 test "a sweep can train for just two steps" with scenarios {
   with_tool(() => {
     expect run_command("sweep --slots 3 --steps 2 --seed 1") == CommandResult {
@@ -314,6 +333,42 @@ test "it asks for more steps if the mean only rounds to 30 s" with scenarios {
 
         Not enough: 1 slot (4 B)
         Even the collision-free riders average under 30 s, so try more --steps.
+
+        """,
+    }
+  })
+}
+
+test "enough's heading says 1 training step" with scenarios {
+  with_tool(() => {
+    result = run_command("enough --slots 2 --steps 1 --riders 1")
+    expect result == CommandResult {
+      stdout: """
+        1 training step, seed 1, 1 rider, goal 90%
+
+         slots     memory  colliding  worst  upright   best  kept
+        98,304  384.0 KiB         0%  1.3 s    1.3 s  1.3 s  100%  collision-free
+             2        8 B       100%  1.3 s    1.3 s  1.3 s  100%  meets
+             1        4 B       100%  1.3 s    1.3 s  1.3 s  100%  meets
+
+        Enough: 1 slot (4 B)
+        A size that isn't shown may miss the goal, even if it's larger.
+        Even the collision-free riders average under 30 s, so try more --steps.
+
+        """,
+    }
+  })
+}
+
+test "--csv has no warning and no advice" with scenarios {
+  with_tool(() => {
+    result = run_command("enough --slots 2 --steps 1 --riders 1 --csv")
+    expect result == CommandResult {
+      stdout: """
+        table,slots,seed,pairs,colliding_pairs,finished_rides,steps_upright
+        free,98304,1,8,0,0,2533
+        hashed,2,1,8,8,0,2533
+        hashed,1,1,8,8,0,2533
 
         """,
     }

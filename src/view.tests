@@ -251,6 +251,12 @@ test "Right doubles the training steps, and Left takes back one doubling" {
   }
 }
 
+test "the top line says 1 training step, and then 2 training steps" {
+  var screen = Screen.new(Settings { ..usual, steps: 1 })
+  expect screen.top_line_after("").ends_with(" 1 training step, seed 1")
+  expect screen.top_line_after(right).ends_with(" 2 training steps, seed 1")
+}
+
 test "Right stops at the most steps that --steps accepts" {
   var screen = Screen.new(Settings { ..usual, steps: 36_028_797_018_963_968 })
   for _ in 0..2 {
