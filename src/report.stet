@@ -106,7 +106,7 @@ fn csv_lines(tried: Trial) -> List<Text> {
 }
 
 pub fn describe(steps: Size, seed: u64) -> Text {
-  "{steps.with_commas()} training steps, seed {seed}"
+  "{steps.with_noun("training step")}, seed {seed}"
 }
 
 pub fn memory(slot_count: Int) -> Text {
