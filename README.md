@@ -17,7 +17,9 @@ Would more practice make up for a small table? Right doubles the training steps,
 accepts, and Left takes back one doubling. Four times the training takes 2,048 slots from 38.1 s to
 52.4 s, but doesn't help 1,024. The number stays when you change the size, and the list of sizes shows
 the results for that number. Each number trains a new rider, because the learning rate falls over the
-whole of its training. Going back to any rider that has finished shows its result at once.
+whole of its training. Going back to any rider that has finished shows its result at once. But
+leaving a rider before it finishes, by any arrow, discards its training, so it starts again from
+nothing if you come back.
 
 Here are some rows of `sweep`. Nearly every tile can share its slot before the rider minds much:
 

@@ -65,3 +65,9 @@ README.md or NOTES.md already allows each of these.
 Two things were seen and aren't counted. A rider that topples near the stage's edge can land with its
 head outside the picture. And after a paste's opening mark with no closing one, which a working
 terminal doesn't send, the dial ignores even `q` and Ctrl-C.
+
+## Since those reviews
+The owner has answered all four questions. `enough` now warns that a size that isn't shown may miss the
+goal, and asks for more steps if its collision-free riders average under 30 s. The other two stay as
+NOTES.md has them: `p` during training pauses the coming replay, and leaving a rider before it
+finishes discards its training. The cut seed and the head outside the picture have been fixed.
