@@ -119,7 +119,7 @@ pub fn Dial.train(edit self, max_steps: Size) {
 pub fn Dial.play(edit self) {
   outcome = @outcome() else return
   if not @is_paused {
-    @tick = (@tick + 1) % replay.tick_count(outcome.score.typical)
+    @tick = (@tick + 1) % replay.tick_count(outcome.score.median_ride)
   }
 }
 

@@ -70,7 +70,7 @@ test "the replay waits for training, can be paused, and loops" {
   expect dial.tick == 1
 
   dial.is_paused = false
-  for _ in 1..replay.tick_count(experiment.run(settings).score.typical) { dial.play() }
+  for _ in 1..replay.tick_count(experiment.run(settings).score.median_ride) { dial.play() }
   expect dial.tick == 0
 }
 

@@ -53,7 +53,7 @@ const short_turn = 250_000
 // The riders share nothing, so they train on all cores with the same results as on one.
 pub fn run_all<R: Owned>(entries: [Settings], measure: pure fn(Trainer) -> R) -> List<R> {
   core_count = cores.count()
-  finished = parallel.work_through(
+  done = parallel.work_through(
     Schedule<R>.new(entries, core_count, short_turn),
     at_once: core_count,
     next: (edit turns) => turns.next_turn(),
@@ -65,5 +65,5 @@ pub fn run_all<R: Owned>(entries: [Settings], measure: pure fn(Trainer) -> R) ->
     finish: (edit turns, take rider) => turns.end_turn(rider),
   )
 
-  finished.into_outcomes()
+  done.into_results()
 }

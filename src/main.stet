@@ -81,12 +81,8 @@ fn run_enough(options: Options) -> u8 {
     steps: options.steps,
   }
 
-  finished = search.run(troupe, options.slots, options.goal else default_goal)
-  text = if options.csv {
-    report.enough_csv(finished)
-  } else {
-    report.enough_table(troupe, finished)
-  }
+  search = search.run(troupe, options.slots, options.goal else default_goal)
+  text = if options.csv { report.enough_csv(search) } else { report.enough_table(troupe, search) }
 
   Console.print(text)
   0

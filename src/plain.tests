@@ -2,7 +2,7 @@
 // out its own tiles and lurches, so that tuning the program's can't change it.
 import random { Rng }
 import ./crowding { Crowding }
-import ./ride { Frame }
+import ./ride { Snapshot }
 import ./tiles { Mapping }
 import ./training { Settings }
 import ./unicycle { Lurch, Pedal, Unicycle }
@@ -103,21 +103,21 @@ pub fn train(settings: Settings) -> Learner {
   learner
 }
 
-fn Learner.test_ride(self, seed: u64, number: Int) -> List<Frame> {
+fn Learner.test_ride(self, seed: u64, number: Int) -> List<Snapshot> {
   var rng = random.stream(seed, number + 1)
-  var state = mount(edit rng), frames = List<Frame>()
-  while state.fall() is none and frames.size < 1200 {
+  var state = mount(edit rng), snapshots = List<Snapshot>()
+  while state.fall() is none and snapshots.size < 1200 {
     pedal = @best(state)
     lurch = draw_lurch(edit rng)
     state.step(pedal, lurch)
-    frames.push(Frame { pedal, is_hiccup: lurch.is_hiccup, state })
+    snapshots.push(Snapshot { pedal, is_hiccup: lurch.is_hiccup, state })
   }
 
-  frames
+  snapshots
 }
 
-// Returns the mean time upright, how many rides finished, and the frames of the median ride.
-pub fn Learner.score(self, seed: u64) -> (F64, Int, List<Frame>) {
+// Returns the mean time upright, how many rides finished, and the snapshots of the median ride.
+pub fn Learner.score(self, seed: u64) -> (F64, Int, List<Snapshot>) {
   rides = List.filled_by(100, number => @test_ride(seed, number)).sorted_by(ride => ride.size)
   (
     F64(rides.sum(ride => ride.size)) / 20.0 / 100.0,

@@ -1,7 +1,7 @@
 // Draws one moment of a ride: the rider on its stage, and a graph of its wobbling.
 import math { pi }
 import extra/tui { Color, Frame, Style }
-import ./ride { Ride }
+import ./ride { Ride, Snapshot }
 import ./sketch { Point, Sketch }
 import ./unicycle { Unicycle }
 
@@ -9,16 +9,16 @@ import ./unicycle { Unicycle }
 const aftermath_ticks = 2 * unicycle.steps_per_second
 const hiccup_ticks = unicycle.steps_per_second / 2
 
-pub fn tick_count(shown: Ride) -> Int { shown.frames.size + aftermath_ticks }
+pub fn tick_count(shown: Ride) -> Int { shown.snapshots.size + aftermath_ticks }
 
-// The steps that have been taken by this tick. There's always at least one.
-fn so_far(shown: Ride, tick: Size) -> [ride.Frame] { shown.frames.first_items(tick + 1) }
+// The snapshots of the steps taken by this tick. There's always at least one.
+fn so_far(shown: Ride, tick: Size) -> [Snapshot] { shown.snapshots.first_items(tick + 1) }
 
 pub fn seconds_at(shown: Ride, tick: Size) -> F64 { ride.seconds_in(so_far(shown, tick).size) }
 
 // What the rider says at this tick.
 pub fn remark(shown: Ride, tick: Size) -> Str {
-  if tick >= shown.frames.size {
+  if tick >= shown.snapshots.size {
     return match shown.fall() {
       none => "Ta-da!"
       some(:toppled) => "Splat!"
@@ -26,7 +26,11 @@ pub fn remark(shown: Ride, tick: Size) -> Str {
     }
   }
 
-  if so_far(shown, tick).last_items(hiccup_ticks).any(step => step.is_hiccup) { "hic!" } else { "" }
+  if so_far(shown, tick).last_items(hiccup_ticks).any(snapshot => snapshot.is_hiccup) {
+    "hic!"
+  } else {
+    ""
+  }
 }
 
 // Lengths are parts of the rider's height. The rider is drawn larger than life, and the stage
@@ -91,9 +95,9 @@ fn Layout.keep_in_sight(self, travel: F64, lean: F64) -> F64 {
 fn Pose.along_body(self, length: F64) -> Point { @hub.toward(@lean, length * @height) }
 
 pub fn draw_stage(edit frame: Frame, shown: Ride, tick: Size) {
-  steps = so_far(shown, tick)
-  overtime = F64(tick + 1 - steps.size)
-  draw_scene(edit frame, steps[steps.size - 1].state, overtime, remark(shown, tick))
+  snapshots = so_far(shown, tick)
+  overtime = F64(tick + 1 - snapshots.size)
+  draw_scene(edit frame, snapshots[snapshots.size - 1].state, overtime, remark(shown, tick))
 }
 
 fn draw_scene(edit frame: Frame, state: Unicycle, overtime: F64, words: Str) {
@@ -171,8 +175,8 @@ pub fn draw_wobble(edit frame: Frame, shown: Ride, tick: Size) {
   var sketch = Sketch.new(frame.columns, frame.rows)
   middle = sketch.height() / 2.0
   var previous: Point? = none
-  for x, step in so_far(shown, tick).last_items(2 * frame.columns) {
-    lean = step.state.lean
+  for x, snapshot in so_far(shown, tick).last_items(2 * frame.columns) {
+    lean = snapshot.state.lean
     point = Point { x: F64(x) + 0.5, y: middle + lean / graphed_lean * middle }
     sketch.line(previous else point, point, alarm_color(lean))
     previous = point

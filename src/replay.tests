@@ -36,7 +36,7 @@ test "a trained rider may last the minute or leave the stage, and each has its o
 
   // By the end, only the stage is left.
   strayed = rides.first_where(shown => shown.fall() == :off_stage) else panic("a rider strays")
-  expect stage_text(strayed, strayed.frames.size).contains("Aaaah!")
+  expect stage_text(strayed, strayed.snapshots.size).contains("Aaaah!")
   expect top_row(stage_text(strayed, tick_count(strayed) - 1)) == 11
 }
 
@@ -48,10 +48,11 @@ test "the clock stops at the fall" {
 
 test "the rider says so when it hiccups, and not before" (seed: u64) {
   shown = untrained_ride(seed)
-  first_hiccup = shown.frames.find_where(step => step.is_hiccup) else shown.frames.size
+  first_hiccup =
+    shown.snapshots.find_where(snapshot => snapshot.is_hiccup) else shown.snapshots.size
   for tick in 0..first_hiccup { expect remark(shown, tick) == "" }
   expect remark(shown, first_hiccup)
-    == if first_hiccup < shown.frames.size { "hic!" } else { "Splat!" }
+    == if first_hiccup < shown.snapshots.size { "hic!" } else { "Splat!" }
 }
 
 test "the graph grows by a dot at each step" {

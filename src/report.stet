@@ -24,7 +24,7 @@ pub fn sweep_table(settings: Settings, outcomes: [Outcome]) -> Text {
       memory(crowding.slot_count()),
       crowding.pairs_per_slot().to_fixed(1),
       percent(crowding.colliding_pairs(), crowding.pairs),
-      percent(outcome.score.completed, ride.test_ride_count),
+      percent(outcome.score.finished_rides, ride.test_ride_count),
       seconds(outcome.score.mean_seconds()),
       time_bar(outcome.score.mean_seconds(), sweep_bar_width),
     ])
@@ -39,25 +39,25 @@ pub fn sweep_table(settings: Settings, outcomes: [Outcome]) -> Text {
     """
 }
 
-pub fn enough_table(troupe: Troupe, finished: Search) -> Text {
+pub fn enough_table(troupe: Troupe, search: Search) -> Text {
   var rows: List<List<Text>> = [
     ["slots", "memory", "colliding", "worst", "upright", "best", "kept", ""],
-    trial_row(finished, finished.yardstick, "collision-free"),
+    trial_row(search, search.yardstick, "collision-free"),
   ]
-  for tried in finished.trials() {
-    rows.push(trial_row(finished, tried, if finished.meets(tried) { "meets" } else { "misses" }))
+  for tried in search.trials() {
+    rows.push(trial_row(search, tried, if search.meets(tried) { "meets" } else { "misses" }))
   }
 
   riders = troupe.rider_count.with_noun("rider")
   """
-    {describe(troupe.steps, troupe.first_seed)}, {riders}, goal {finished.goal}%
+    {describe(troupe.steps, troupe.first_seed)}, {riders}, goal {search.goal}%
 
     {unicode.format_table(rows, [:right, :right, :right, :right, :right, :right, :right, :left])}
-    {verdict(finished)}{practice_advice(finished.yardstick)}
+    {verdict(search)}{practice_advice(search.yardstick)}
     """
 }
 
-fn trial_row(finished: Search, tried: Trial, remark: Str) -> List<Text> {
+fn trial_row(search: Search, tried: Trial, remark: Str) -> List<Text> {
   steps = tried.riders.map(rider => rider.steps_upright).sorted()
   colliding_pairs = tried.riders.sum(rider => rider.colliding_pairs)
   [
@@ -67,14 +67,14 @@ fn trial_row(finished: Search, tried: Trial, remark: Str) -> List<Text> {
     seconds(ride.seconds_per_ride(steps[0])),
     seconds(ride.seconds_per_ride(tried.steps_upright(), tried.riders.size)),
     seconds(ride.seconds_per_ride(steps[steps.size - 1])),
-    "{finished.kept(tried)}%",
+    "{search.kept(tried)}%",
     remark,
   ]
 }
 
-fn verdict(finished: Search) -> Text {
-  slot_count = finished.enough()
-    else return "Not enough: {slots_and_memory(finished.trials()[0].slot_count())}"
+fn verdict(search: Search) -> Text {
+  slot_count =
+    search.enough() else return "Not enough: {slots_and_memory(search.trials()[0].slot_count())}"
   """
     Enough: {slots_and_memory(slot_count)}
     A size that isn't shown may miss the goal, even if it's larger.
@@ -90,10 +90,10 @@ fn slots_and_memory(slot_count: Int) -> Text {
   "{slot_count.with_noun("slot")} ({memory(slot_count)})"
 }
 
-pub fn enough_csv(finished: Search) -> Text {
+pub fn enough_csv(search: Search) -> Text {
   var lines: List<Text> = ["table,slots,seed,pairs,colliding_pairs,finished_rides,steps_upright"]
-  lines.append(csv_lines(finished.yardstick))
-  for tried in finished.trials() { lines.append(csv_lines(tried)) }
+  lines.append(csv_lines(search.yardstick))
+  for tried in search.trials() { lines.append(csv_lines(tried)) }
   lines.join("\n")
 }
 

@@ -11,10 +11,10 @@ pub const max_steps = max_seconds * unicycle.steps_per_second
 
 pub const test_ride_count = 100
 
-// One step of a ride, and the state that it led to.
-pub data Frame { pedal: Pedal, is_hiccup: Bool, state: Unicycle }
+// What happened in one step of a ride, and the state that it led to.
+pub data Snapshot { pedal: Pedal, is_hiccup: Bool, state: Unicycle }
 
-pub type Ride { pub readonly frames: List<Frame> } where 1 <= frames.size <= max_steps
+pub type Ride { pub readonly snapshots: List<Snapshot> } where 1 <= snapshots.size <= max_steps
 
 // A test ride that's under way.
 type Attempt { number: Size, rng: Rng, state: Unicycle, steps: Size = 0 }
@@ -29,14 +29,14 @@ fn Attempt.start(seed: u64, number: Size) -> Attempt {
 
 fn Attempt.is_over(self) -> Bool { @state.fall() is not none or @steps == max_steps }
 
-inline fn Attempt.step(edit self, learned: Weights) -> Frame {
+inline fn Attempt.step(edit self, learned: Weights) -> Snapshot {
   // No other action has a higher value in this state.
   spec active = tiles.active_tiles(old @state)
   claim every other: Pedal {
     learned.value_of(active, other) <= learned.value_of(active, result.pedal)
   }
 
-  // That's the action that moves the rider, and the frame shows where it led.
+  // That's the action that moves the rider, and the snapshot shows where it led.
   claim identical(result.state, @state)
   claim any Lurch.draw(_) returned drawn {
     identical(@state, (old @state).after(result.pedal.acceleration, drawn))
@@ -46,19 +46,19 @@ inline fn Attempt.step(edit self, learned: Weights) -> Frame {
   lurch = Lurch.draw(edit @rng)
   @state.step(pedal, lurch)
   @steps += 1
-  Frame { pedal, is_hiccup: lurch.is_hiccup, state: @state }
+  Snapshot { pedal, is_hiccup: lurch.is_hiccup, state: @state }
 }
 
 pub fn Ride.record(learned: Weights, seed: u64, number: Size) -> Ride uses nothing {
-  var attempt = Attempt.start(seed, number), frames = List<Frame>()
-  frames.reserve(max_steps)
-  while not attempt.is_over() { frames.push(attempt.step(learned)) }
-  Ride { frames }
+  var attempt = Attempt.start(seed, number), snapshots = List<Snapshot>()
+  snapshots.reserve(max_steps)
+  while not attempt.is_over() { snapshots.push(attempt.step(learned)) }
+  Ride { snapshots }
 }
 
-pub fn Ride.fall(self) -> Fall? { @frames[@frames.size - 1].state.fall() }
+pub fn Ride.fall(self) -> Fall? { @snapshots[@snapshots.size - 1].state.fall() }
 
-pub fn Ride.seconds(self) -> F64 { seconds_in(@frames.size) }
+pub fn Ride.seconds(self) -> F64 { seconds_in(@snapshots.size) }
 
 pub fn seconds_in(steps: Int) -> F64 { F64(steps) / F64(unicycle.steps_per_second) }
 
@@ -71,9 +71,8 @@ pub data Score {
   // The steps of all the test rides together.
   steps_upright: Size,
   // How many of the test rides lasted the full minute.
-  completed: Size,
-  // The ride of median length.
-  typical: Ride,
+  finished_rides: Size,
+  median_ride: Ride,
 }
 
 pub fn Score.mean_seconds(self) -> F64 { seconds_per_ride(@steps_upright) }
@@ -81,18 +80,18 @@ pub fn Score.mean_seconds(self) -> F64 { seconds_per_ride(@steps_upright) }
 // Only the median ride is shown, so it's ridden again to record it.
 pub fn score(learned: Weights, seed: u64) -> Score uses nothing {
   var attempts = List.filled_by(test_ride_count, number => Attempt.start(seed, number))
-  finish_all(edit attempts, learned)
+  ride_all(edit attempts, learned)
   attempts.sort_by(attempt => attempt.steps)
   Score {
     steps_upright: attempts.sum(attempt => attempt.steps),
-    completed: attempts.count(attempt => attempt.state.fall() is none),
-    typical: Ride.record(learned, seed, attempts[test_ride_count / 2].number),
+    finished_rides: attempts.count(attempt => attempt.state.fall() is none),
+    median_ride: Ride.record(learned, seed, attempts[test_ride_count / 2].number),
   }
 }
 
 // A ride's step has to wait for the one before it. With the rides taking turns, the processor can
 // work on several steps at once.
-simd fn finish_all(edit attempts: [Attempt], learned: Weights) {
+simd fn ride_all(edit attempts: [Attempt], learned: Weights) {
   while not attempts.all(attempt => attempt.is_over()) {
     for edit attempt in attempts {
       if not attempt.is_over() { _ = attempt.step(learned) }

@@ -5,12 +5,12 @@
 // the one that's furthest behind goes first.
 import ./training { Settings, Trainer }
 
-// An R is what's kept of a rider once it has been trained and measured.
-pub type Rider<R: Owned> { index: Size, trainer: Trainer, steps_per_turn: Size, outcome: R? = none }
+// Its result is whatever the caller keeps of a rider, once it has been trained and measured.
+pub type Rider<R: Owned> { index: Size, trainer: Trainer, steps_per_turn: Size, result: R? = none }
 
 pub fn Rider.take_turn(edit self, measure: fn(Trainer) -> R) {
   @trainer.train(@steps_per_turn)
-  if @trainer.is_done() { @outcome = measure(@trainer) }
+  if @trainer.is_done() { @result = measure(@trainer) }
 }
 
 pub type Schedule<R: Owned> {
@@ -21,7 +21,7 @@ pub type Schedule<R: Owned> {
   started: Size = 0,
   waiting: List<Rider<R>> = [],
   spare_trainers: List<Trainer>,
-  outcomes: List<R?>,
+  results: List<R?>,
 }
 
 pub fn Schedule.new(entries: [Settings], core_count: Size, short_turn: Size) -> Schedule<R> {
@@ -33,7 +33,7 @@ pub fn Schedule.new(entries: [Settings], core_count: Size, short_turn: Size) -> 
     trainer_count,
     short_turn,
     spare_trainers: List.filled_by(trainer_count, index => Trainer.new(entries[index])),
-    outcomes: List.filled_by(entries.size, _ => none),
+    results: List.filled_by(entries.size, _ => none),
   }
 }
 
@@ -55,17 +55,15 @@ fn Schedule.start_rider(edit self) -> Rider<R> {
 }
 
 pub fn Schedule.end_turn(edit self, take rider: Rider<R>) {
-  if rider.outcome is none { return @waiting.push(rider) }
-  @outcomes[rider.index] = take rider.outcome
+  if rider.result is none { return @waiting.push(rider) }
+  @results[rider.index] = take rider.result
   @spare_trainers.push(take rider.trainer)
 }
 
 // They're in the order of the entries.
-pub fn Schedule.into_outcomes(take self) -> List<R> {
-  var outcomes = List<R>()
-  for outcome in take @outcomes {
-    outcomes.push(outcome else panic("every rider has finished"))
-  }
+pub fn Schedule.into_results(take self) -> List<R> {
+  var results = List<R>()
+  for result in take @results { results.push(result else panic("every rider has finished")) }
 
-  outcomes
+  results
 }

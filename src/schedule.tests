@@ -31,13 +31,13 @@ test "however the turns overlap, each rider has the outcome that it has by itsel
   }
 
   expect schedule.spare_trainers.size <= core_count + 1
-  expect schedule.into_outcomes() == entries.map(experiment.run)
+  expect schedule.into_results() == entries.map(experiment.run)
 }
 
 test "five riders on four cores take about a quarter longer than four, and not twice as long" {
   var schedule = Schedule<Outcome>.new(entries_from(16, 80), 4, 10)
   var rounds = 0
-  while schedule.outcomes.has(none) {
+  while schedule.results.has(none) {
     var riding = List<Rider<Outcome>>()
     for _ in 0..4 { riding.push(schedule.next_turn() else break) }
     for edit rider in riding { rider.take_turn(experiment.assess) }

@@ -107,7 +107,7 @@ fn expect_plain_rider(settings: Settings) {
   expect trainer.crowding() == expected.crowding()
 
   score = ride.score(trainer.learned, settings.seed)
-  expect (score.mean_seconds(), score.completed, score.typical.frames)
+  expect (score.mean_seconds(), score.finished_rides, score.median_ride.snapshots)
     == expected.score(settings.seed)
 }
 

@@ -22,7 +22,7 @@ fn tally(trainer: Trainer) -> Tally {
     seed: trainer.settings.seed,
     pairs: outcome.crowding.pairs,
     colliding_pairs: outcome.crowding.colliding_pairs(),
-    finished_rides: outcome.score.completed,
+    finished_rides: outcome.score.finished_rides,
     steps_upright: outcome.score.steps_upright,
   }
 }

@@ -19,7 +19,7 @@ test "a hashed rider gets the sweep's results, however many riders there are" {
         seed,
         pairs: swept.crowding.pairs,
         colliding_pairs: swept.crowding.colliding_pairs(),
-        finished_rides: swept.score.completed,
+        finished_rides: swept.score.finished_rides,
         steps_upright: swept.score.steps_upright,
       }
     }

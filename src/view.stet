@@ -99,7 +99,7 @@ fn training_panel(state: Dial) {
 }
 
 fn replay_panel(outcome: Outcome, tick: Size, is_paused: Bool) {
-  shown = outcome.score.typical
+  shown = outcome.score.median_ride
   clock = "{replay.seconds_at(shown, tick).to_fixed(1)} of {report.seconds(shown.seconds())}"
   ui.panel(
     "The median ride: {clock}{if is_paused { ", paused" } else { "" }}",
@@ -117,7 +117,7 @@ fn replay_panel(outcome: Outcome, tick: Size, is_paused: Bool) {
 fn results_panel(outcome: Outcome) {
   (score, crowd) = (outcome.score, outcome.crowding)
   ui.panel(table_name(crowd.slot_count()), padding: (1, 0), () => {
-    finished = report.percent(score.completed, ride.test_ride_count)
+    finished = report.percent(score.finished_rides, ride.test_ride_count)
     ui.label(
       "Upright   {report.seconds(score.mean_seconds())} on average, {finished} last {ride.max_seconds} s"
     )

@@ -361,7 +361,7 @@ test "the bottom line names all seven keys at 80 columns, in training, replay an
 fn Screen.at_end(edit self) -> Text {
   @state.train(@state.steps())
   outcome = @state.outcome() else panic("the rider has finished")
-  for _ in 1..replay.tick_count(outcome.score.typical) { @state.play() }
+  for _ in 1..replay.tick_count(outcome.score.median_ride) { @state.play() }
   @text()
 }
 
