@@ -1,6 +1,6 @@
 // Measures the collisions. This is the experimenter's notebook: the rider never reads it, so it
 // isn't counted in the rider's memory.
-import ./directory { Directory }
+import ./directory { Directory, number_of }
 import ./tiles { Pair }
 
 // Which pairs of a tile and an action the rider has tried. Many are never reached, and those don't
@@ -24,17 +24,17 @@ pub data Crowding {
 }
 
 // It counts by cell, since a large table has far more slots. Every pair that was tried has a cell.
-pub fn Census.crowding(self, places: Directory) -> Crowding {
-  var loads = List.filled(directory.number_of(places.last_cell) + 1, u32(0))
+pub fn Census.crowding(self, directory: Directory) -> Crowding {
+  var loads = List.filled(number_of(directory.last_cell) + 1, u32(0))
   for pair, is_tried in @is_tried {
-    if is_tried { loads[directory.number_of(places.cell_of(pair))] += 1 }
+    if is_tried { loads[number_of(directory.cell_of(pair))] += 1 }
   }
 
   private_slots = loads.count(load => load == 1)
   shared_slots = loads.count(load => load > 1)
   Crowding {
     pairs: loads.sum(load => Int(load)),
-    empty_slots: places.slot_count() - private_slots - shared_slots,
+    empty_slots: directory.slot_count() - private_slots - shared_slots,
     private_slots,
     shared_slots,
     worst: loads.max() else panic("there's a load for no_cell"),

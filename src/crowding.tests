@@ -2,12 +2,12 @@ import ./unicycle { Pedal, Unicycle }
 
 // The crowding in a table that has cells for the tiles of the pairs that were tried.
 fn Census.crowding_in(self, slot_count: tiles.SlotCount) -> Crowding {
-  var places = Directory.new(:hashed(slot_count))
+  var directory = Directory.new(:hashed(slot_count))
   for pair, is_tried in @is_tried {
-    if is_tried { places.add_tiles([tiles.Tile(pair - pair % 3); 8]) }
+    if is_tried { directory.add_tiles([tiles.Tile(pair - pair % 3); 8]) }
   }
 
-  @crowding(places)
+  @crowding(directory)
 }
 
 fn record_step(edit census: Census, active: tiles.Tiles, pedal: Pedal) {

@@ -83,19 +83,19 @@ pub spec fn Directory.keeps_cells_of(self, earlier: Directory) -> Bool {
 }
 
 // Pairs share a cell exactly when they share a slot.
-pub proof fn cells_are_shared_as_slots_are(places: Directory, a: Pair, b: Pair) {
-  require places.cell_of(a) != no_cell, places.cell_of(b) != no_cell
+pub proof fn cells_are_shared_as_slots_are(directory: Directory, a: Pair, b: Pair) {
+  require directory.cell_of(a) != no_cell, directory.cell_of(b) != no_cell
 
-  claim (places.cell_of(a) == places.cell_of(b))
-    == (tiles.slot_of(a, places.mapping) == tiles.slot_of(b, places.mapping))
+  claim (directory.cell_of(a) == directory.cell_of(b))
+    == (tiles.slot_of(a, directory.mapping) == tiles.slot_of(b, directory.mapping))
 }
 
 // In the collision-free table, no two pairs have the same slot, or the same place in memory.
-pub proof fn collision_free_pairs_share_nothing(places: Directory, a: Pair, b: Pair) {
-  require places.mapping == :collision_free, a != b
+pub proof fn collision_free_pairs_share_nothing(directory: Directory, a: Pair, b: Pair) {
+  require directory.mapping == :collision_free, a != b
 
-  claim tiles.slot_of(a, places.mapping) != tiles.slot_of(b, places.mapping)
-  claim places.cell_of(a) != places.cell_of(b) or places.cell_of(a) == no_cell
+  claim tiles.slot_of(a, directory.mapping) != tiles.slot_of(b, directory.mapping)
+  claim directory.cell_of(a) != directory.cell_of(b) or directory.cell_of(a) == no_cell
 }
 
 pub fn Directory.new(mapping: Mapping) -> Directory {

@@ -8,20 +8,20 @@ import ./training { Settings }
 import ./unicycle { Lurch, Pedal, Unicycle }
 
 pub fn active_tiles(state: Unicycle) -> List<u32> {
-  notches = [
-    (notch(state.lean, 0.5), 1),
-    (notch(state.lean_rate, 2.0), 3),
-    (notch(state.speed, 4.0), 5),
-    (notch(state.position, 4.0), 7),
+  levels = [
+    (level_of(state.lean, 0.5), 1),
+    (level_of(state.lean_rate, 2.0), 3),
+    (level_of(state.speed, 4.0), 5),
+    (level_of(state.position, 4.0), 7),
   ]
   List.filled_by(8, grid => {
     var tile = grid
-    for (place, stride) in notches { tile = tile * 8 + (place + stride * grid % 8) / 8 }
+    for (level, stride) in levels { tile = tile * 8 + (level + stride * grid % 8) / 8 }
     u32(tile)
   })
 }
 
-fn notch(measurement: F64, limit: F64) -> Int {
+fn level_of(measurement: F64, limit: F64) -> Int {
   ((measurement / limit + 1.0) * 28.0).to_int_clamped(0, 55)
 }
 

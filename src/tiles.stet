@@ -7,7 +7,7 @@ pub const grid_count = 8
 
 // A measurement's range is seven tiles wide, and a grid needs one more to make up for its offset.
 const tiles_per_side = 8
-const notch_count = (tiles_per_side - 1) * grid_count
+const level_count = (tiles_per_side - 1) * grid_count
 const tiles_per_grid = tiles_per_side * tiles_per_side * tiles_per_side * tiles_per_side
 
 pub const pedal_count = 3
@@ -40,11 +40,11 @@ pub type Tile = u32 where it <= pair_count - pedal_count and it % pedal_count ==
 pub type Tiles = [Tile; grid_count]
 pub type Slots = [u32; grid_count]
 
-// A state's place in the grids: the notches of its four measurements, packed into six bits each so
+// A state's place in the grids: the levels of its four measurements, packed into six bits each so
 // that one addition offsets all of them.
 pub type Place = u32 where it < 1 << grid_shift
 
-// The top three bits of an offset notch are a tile's coordinate. These positions let two shifts
+// The top three bits of an offset level are a tile's coordinate. These positions let two shifts
 // interleave the coordinates as a tile's number has them: grid, lean, lean rate, speed, position.
 const position_shift = 0
 const lean_rate_shift = 6
@@ -53,10 +53,11 @@ const lean_shift = 21
 const grid_shift = 27
 const coordinate_bits = pack(0x38, 0x38, 0x38, 0x38) | (7 << grid_shift)
 
-type Notch = u32 where it < 64
+// A measurement, rounded down to a whole number of eighths of a tile.
+type Level = u32 where it < 64
 type Offset = u32 where it < 1 << 30
 
-inline fn pack(lean: Notch, lean_rate: Notch, speed: Notch, position: Notch) -> Place {
+inline fn pack(lean: Level, lean_rate: Level, speed: Level, position: Level) -> Place {
   (lean << lean_shift)
     | (lean_rate << lean_rate_shift)
     | (speed << speed_shift)
@@ -79,17 +80,17 @@ fn make_grid_offsets() -> [Offset; grid_count] {
 
 pub inline fn place_of(state: Unicycle) -> Place uses nothing {
   pack(
-    notch(state.lean, unicycle.max_lean),
-    notch(state.lean_rate, covered_lean_rate),
-    notch(state.speed, covered_speed),
-    notch(state.position, unicycle.max_position),
+    level_of(state.lean, unicycle.max_lean),
+    level_of(state.lean_rate, covered_lean_rate),
+    level_of(state.speed, covered_speed),
+    level_of(state.position, unicycle.max_position),
   )
 }
 
-// Finds a measurement's place in -limit..limit, in eighths of a tile. The rest is done in integers.
-inline fn notch(measurement: F64, limit: F64) -> Notch {
-  notches_per_unit = F64(notch_count / 2) / limit
-  u32(i32(((measurement + limit) * notches_per_unit).to_int_clamped(0, notch_count - 1)))
+// Finds a measurement's level in -limit..limit. The rest is done in integers.
+inline fn level_of(measurement: F64, limit: F64) -> Level {
+  levels_per_unit = F64(level_count / 2) / limit
+  u32(i32(((measurement + limit) * levels_per_unit).to_int_clamped(0, level_count - 1)))
 }
 
 pub inline fn tiles_at(place: Place) -> Tiles uses nothing {
@@ -148,12 +149,12 @@ inline fn hash(pair: u32) -> u32 {
   bits ^ (bits >> 16)
 }
 
-// Packing the notches together changes no tile.
+// Packing the levels together changes no tile.
 pub proof fn active_tiles_are_the_plain_ones(state: Unicycle) {
-  spec lean = notch(state.lean, unicycle.max_lean)
-  spec lean_rate = notch(state.lean_rate, covered_lean_rate)
-  spec speed = notch(state.speed, covered_speed)
-  spec position = notch(state.position, unicycle.max_position)
+  spec lean = level_of(state.lean, unicycle.max_lean)
+  spec lean_rate = level_of(state.lean_rate, covered_lean_rate)
+  spec speed = level_of(state.speed, covered_speed)
+  spec position = level_of(state.position, unicycle.max_position)
 
   claim every grid, tile in active_tiles(state) {
     tile == plain_tile_of(grid, lean, lean_rate, speed, position)
@@ -167,26 +168,26 @@ pub proof fn active_tiles_are_the_plain_ones(state: Unicycle) {
   }
 }
 
-// A grid's tile for these notches, worked out one measurement at a time.
+// A grid's tile for these levels, worked out one measurement at a time.
 spec fn plain_tile_of(grid: Int, lean: Int, lean_rate: Int, speed: Int, position: Int) -> Int {
   var number = grid
-  for (place, stride) in [(lean, 1), (lean_rate, 3), (speed, 5), (position, 7)] {
-    number = number * tiles_per_side + (place + stride * grid % grid_count) / grid_count
+  for (level, stride) in [(lean, 1), (lean_rate, 3), (speed, 5), (position, 7)] {
+    number = number * tiles_per_side + (level + stride * grid % grid_count) / grid_count
   }
 
   number * pedal_count
 }
 
-// An offset notch still fits in its six bits, so nothing carries into the next.
+// An offset level still fits in its six bits, so nothing carries into the next.
 proof fn packing_keeps_tile(
   grid: u32,
-  lean: Notch,
-  lean_rate: Notch,
-  speed: Notch,
-  position: Notch,
+  lean: Level,
+  lean_rate: Level,
+  speed: Level,
+  position: Level,
 ) {
   require grid < grid_count
-  require lean < notch_count, lean_rate < notch_count, speed < notch_count, position < notch_count
+  require lean < level_count, lean_rate < level_count, speed < level_count, position < level_count
 
   claim tile_at(pack(lean, lean_rate, speed, position) + grid_offsets[grid])
     == plain_tile_of(grid, lean, lean_rate, speed, position)

@@ -1,6 +1,6 @@
 import ./plain
 
-// The plain version works in tiles and floats, and knows nothing of notches.
+// The plain version works in tiles and floats, and knows nothing of levels.
 fn plain_tile(state: Unicycle, grid: Int) -> Int {
   var tile = grid
   for (value, limit, stride) in [
@@ -42,7 +42,7 @@ test "any state has the tiles that it has with no packing" (state: Unicycle) {
   expect_unpacked_tiles(state)
 }
 
-test "so does a state that's a rounding error away from a notch's edge" {
+test "so does a state that's a rounding error away from a level's edge" {
   for edge in -29..=29 {
     for hairs in -4..=4 {
       part = F64(edge) / 28.0 + F64(hairs) * F64.epsilon() / 4.0

@@ -62,7 +62,7 @@ pub type Trainer {
       and @stance().is_at_end_of(@practice.journey)
       and @practice.pedal == @practice.journey.pedal
   }
-  claim if @practice.steps_left > 0 { @learned.places.has_tiles(@stance().active) }
+  claim if @practice.steps_left > 0 { @learned.directory.has_tiles(@stance().active) }
 
 spec fn Trainer.stance(self) -> Stance { @practice.stances[current(@settings.steps - @steps_done)] }
 
@@ -99,7 +99,7 @@ pub fn Trainer.restart(edit self, settings: Settings) uses nothing {
 
 pub fn Trainer.is_done(self) -> Bool { @steps_done == @settings.steps }
 
-pub fn Trainer.crowding(self) -> Crowding { @census.crowding(@learned.places) }
+pub fn Trainer.crowding(self) -> Crowding { @census.crowding(@learned.directory) }
 
 // Takes up to max_steps more steps. How the training is divided up doesn't affect the result.
 pub simd fn Trainer.train(edit self, max_steps: Size) uses nothing {
@@ -155,7 +155,7 @@ inline fn Trainer.ride_on(edit self, steps: Size) {
   while left > left_at_pause {
     invariant @learned.ride == journey.steps and pedal == journey.pedal
     invariant stances[current(left)].is_at_end_of(journey)
-    invariant @learned.places.has_tiles(stances[current(left)].active)
+    invariant @learned.directory.has_tiles(stances[current(left)].active)
 
     (from, to) = (current(left), current(left - 1))
     state = stances[from].outlook.state_after(pedal)
@@ -236,7 +236,7 @@ inline fn learn(
 
   // The update never goes against the error.
   claim before Weights.update(_, change) { change == 0 or Int(change).sign() == error.sign() }
-  claim learned.places == old learned.places and learned.ride == old learned.ride
+  claim learned.directory == old learned.directory and learned.ride == old learned.ride
 
   learned.update(correction(error, steps_left, steps))
 }

@@ -3,7 +3,7 @@ part of weights
 
 // A slot's weight, as `at` reads it. The claims on the table's methods are about these.
 pub spec fn Weights.weight(self, slot: Int) -> Int {
-  cell = @places.cell_for(slot)
+  cell = @directory.cell_for(slot)
   if cell == no_cell { 0 } else { @cell_weight(cell) }
 }
 

@@ -11,7 +11,7 @@
 //     weight = what's been paid in + the sum of (count * earnings) over the trail's seats
 part weight_terms, proofs/counts, proofs/values, proofs/updates
 
-import ./directory { Cell, Cells, Directory, no_cell, words_per_cell }
+import ./directory { Cell, Cells, Directory, max_words, no_cell, number_of, words_per_cell }
 import ./tiles { Mapping, Pair, SlotCount, Tiles }
 import ./trail { Age, Earnings, Seat, Trail }
 import ./unicycle { Pedal }
@@ -53,24 +53,24 @@ pub const taken = 3
 pub data Step { active: Tiles, pedal: Pedal }
 
 pub type Weights {
-  pub readonly places: Directory,
+  pub readonly directory: Directory,
   words: List<u64>,
   recent: Trail = Trail.new(),
   headroom: Size = i32.max_value(),
   // Every step of this ride, with the latest first, so that a step's index is its age.
   pub readonly ride: ProofOnly<List<Step>> = proof_only([]),
-} where words.size == directory.max_words
+} where words.size == max_words
   // The steps that earn are the latest ones of this ride.
   claim @recent.size == min(@ride.size, trail.max_steps)
   claim every age in 0..@recent.size { @are_cells_of(@ride[age], @recent.at(age)) }
   // Each cell's counts agree with the trail.
   claim every cell: Cell { @words[cell + 1] == counts_of(@recent, cell) }
   claim every age in 0..trail.max_steps {
-    every cell in @recent.at(age) { cell <= @places.last_cell }
+    every cell in @recent.at(age) { cell <= @directory.last_cell }
   }
   // A cell is blank until it's given out.
   claim every cell: Cell {
-    if cell > @places.last_cell { @words[cell] == 0 }
+    if cell > @directory.last_cell { @words[cell] == 0 }
   }
   // Every weight is at least `headroom` from the ends of its range.
   claim every cell: Cell {
@@ -92,7 +92,7 @@ pub Weights is Equal {
     // Two tables that differ in any weight are never equal.
     claim if result { @has_weights_of(other) }
 
-    @places == other.places
+    @directory == other.directory
       and @words == other.words
       and @recent == other.recent
       and @headroom == other.headroom
@@ -103,9 +103,9 @@ pub fn Weights.new(mapping: Mapping) -> Weights {
   claim result.mapping() == mapping
   claim every slot in 0..mapping.slot_count() { result.weight(slot) == 0 }
 
-  var words = List.filled(directory.max_words, u64(0))
+  var words = List.filled(max_words, u64(0))
   words[..words_per_cell].copy_from(no_cell_words)
-  Weights { places: Directory.new(mapping), words }
+  Weights { directory: Directory.new(mapping), words }
 }
 
 // Makes this the same as a new table. Most of a table's memory is never written, and so costs
@@ -115,24 +115,24 @@ pub fn Weights.restart(edit self, mapping: Mapping) {
   claim every slot in 0..mapping.slot_count() { @weight(slot) == 0 }
 
   proof spare_cells_are_blank(self)
-  @words[..@places.last_cell + words_per_cell].fill(0)
+  @words[..@directory.last_cell + words_per_cell].fill(0)
   @words[..words_per_cell].copy_from(no_cell_words)
-  @places.restart(mapping)
+  @directory.restart(mapping)
   @recent = Trail.new()
   @headroom = i32.max_value()
   @ride = proof_only([])
   proof new_trail_has_only_no_cell(@recent)
 }
 
-pub inline fn Weights.mapping(self) -> Mapping { @places.mapping }
+pub inline fn Weights.mapping(self) -> Mapping { @directory.mapping }
 
-pub inline fn Weights.slot_count(self) -> SlotCount { @places.slot_count() }
+pub inline fn Weights.slot_count(self) -> SlotCount { @directory.slot_count() }
 
 pub fn Weights.at(self, slot: u32) -> Int {
   proved require slot < @slot_count()
   claim result == @weight(slot)
 
-  cell = @places.find(slot)
+  cell = @directory.find(slot)
   if cell == no_cell { 0 } else { @weight_in(cell) }
 }
 
@@ -170,8 +170,8 @@ pub inline fn Weights.values(self, active: Tiles) -> Values {
 // Starts a ride at these tiles. Later updates don't reach the steps before it.
 pub inline fn Weights.start_ride(edit self, active: Tiles) -> Values {
   claim @ride.is_empty()
-  claim @has_values(active, result) and @places.has_tiles(active)
-  claim @has_weights_of(old self) and @places.keeps_cells_of(old @places)
+  claim @has_values(active, result) and @directory.has_tiles(active)
+  claim @has_weights_of(old self) and @directory.keeps_cells_of(old @directory)
 
   @end_ride()
   @add_tiles(active)
@@ -179,7 +179,7 @@ pub inline fn Weights.start_ride(edit self, active: Tiles) -> Values {
 }
 
 inline fn Weights.end_ride(edit self) {
-  claim @places == old @places and @ride.is_empty() and @has_weights_of(old self)
+  claim @directory == old @directory and @ride.is_empty() and @has_weights_of(old self)
 
   @recent.clear()
   @ride = proof_only([])
@@ -187,11 +187,11 @@ inline fn Weights.end_ride(edit self) {
 }
 
 inline fn Weights.add_tiles(edit self, active: Tiles) {
-  claim @places.has_tiles(active) and @places.keeps_cells_of(old @places)
+  claim @directory.has_tiles(active) and @directory.keeps_cells_of(old @directory)
   claim @recent == old @recent and @ride == old @ride and @has_weights_of(old self)
 
   proof spare_cells_are_blank(self)
-  @places.add_tiles(active)
+  @directory.add_tiles(active)
 }
 
 // A step that has been planned, and is yet to be taken. Its values are wrong if it leads to a tile
@@ -208,8 +208,8 @@ pub inline fn Weights.plan_step(
   to: Tiles,
   on_pair: fn(Pair),
 ) -> Plan {
-  proved require @places.has_tiles(from)
-  claim @places == old @places and @has_weights_of(old self)
+  proved require @directory.has_tiles(from)
+  claim @directory == old @directory and @has_weights_of(old self)
   claim @ride == old @ride
   claim result.step == Step { active: from, pedal } and @is_planned(result, to)
 
@@ -217,7 +217,7 @@ pub inline fn Weights.plan_step(
   for grid in 0..tiles.grid_count {
     pair = tiles.pair_of(from[grid], pedal)
     on_pair(pair)
-    cell = @places.cell_of(pair)
+    cell = @directory.cell_of(pair)
     @recent.upcoming()[grid] = cell
     add_cell_to(edit sum, @words, cell)
   }
@@ -235,9 +235,9 @@ pub inline fn Weights.plan_step(
 pub inline fn Weights.take_step(edit self, plan: Plan, to: Tiles) -> Values {
   proved require @is_planned(plan, to)
   claim @ride == [plan.step] + old @ride
-  claim @has_values(to, result) and @places.has_tiles(to)
+  claim @has_values(to, result) and @directory.has_tiles(to)
   claim result[taken] == @value_of(plan.step.active, plan.step.pedal)
-  claim @has_weights_of(old self) and @places.keeps_cells_of(old @places)
+  claim @has_weights_of(old self) and @directory.keeps_cells_of(old @directory)
 
   @seat_upcoming_step(plan.step)
   proof same_weights_give_same_values(old self, self)
@@ -251,9 +251,9 @@ pub inline fn Weights.take_step(edit self, plan: Plan, to: Tiles) -> Values {
 inline fn Weights.seat_upcoming_step(edit self, step: ProofOnly<Step>) {
   proved require @are_cells_of(step, @recent.upcoming())
   claim @ride == [step] + old @ride
-  claim @places == old @places and @has_weights_of(old self)
+  claim @directory == old @directory and @has_weights_of(old self)
 
-  prove every cell in @recent.upcoming() { no_cell < cell <= @places.last_cell }
+  prove every cell in @recent.upcoming() { no_cell < cell <= @directory.last_cell }
   oldest: Age = trail.max_steps - 1
   seat = @recent.seat(oldest)
   one_tile = one_tile_in[seat]
@@ -306,9 +306,9 @@ inline fn Weights.values_from_cells(self, active: Tiles, step: Words) -> Values 
 
   var coast = [u64(0); 2], backward = [u64(0); 2], forward = [u64(0); 2]
   for tile in active {
-    add_cell_to(edit coast, @words, @places.cell_of(tiles.pair_of(tile, :coast)))
-    add_cell_to(edit backward, @words, @places.cell_of(tiles.pair_of(tile, :backward)))
-    add_cell_to(edit forward, @words, @places.cell_of(tiles.pair_of(tile, :forward)))
+    add_cell_to(edit coast, @words, @directory.cell_of(tiles.pair_of(tile, :coast)))
+    add_cell_to(edit backward, @words, @directory.cell_of(tiles.pair_of(tile, :backward)))
+    add_cell_to(edit forward, @words, @directory.cell_of(tiles.pair_of(tile, :forward)))
   }
 
   proof {
@@ -351,13 +351,13 @@ inline fn Weights.worth_of_each(self, paid: [u64; 4], counts: [u64; 4]) -> Value
 }
 
 inline fn add_cell_to(edit sum: Words, words: [u64], cell: Cell) {
-  require words.size == directory.max_words
+  require words.size == max_words
 
   for k in 0..words_per_cell { sum[k] = sum[k] +% words[Int(cell) + k] }
 }
 
 inline fn add_to_each(edit words: [u64], cells: Cells, amount: Words) {
-  require words.size == directory.max_words
+  require words.size == max_words
   claim every cell: Cell {
     every k in 0..words_per_cell {
       words[cell + k]
@@ -401,7 +401,7 @@ pub inline fn Weights.update(edit self, change: i32) {
     gain == 0 or gain.sign() == Int(change).sign()
   }
 
-  claim @places == old @places and @ride == old @ride
+  claim @directory == old @directory and @ride == old @ride
 
   if not @update_later(change) { @update_each_cell(change) }
 
@@ -415,7 +415,7 @@ pub inline fn Weights.update(edit self, change: i32) {
 // Lets an update wait in the trail. If it might take a weight to the end of its range, or the trail
 // has no room for it, this changes nothing and returns false.
 inline fn Weights.update_later(edit self, change: i32) -> Bool {
-  claim @places == old @places and @ride == old @ride
+  claim @directory == old @directory and @ride == old @ride
   claim @recent.has_steps_of(old @recent) and @recent.size == old @recent.size
   claim if result { @is_update_of(old self, change) } else { identical(self, old self) }
 
@@ -439,14 +439,14 @@ inline fn Weights.update_later(edit self, change: i32) -> Bool {
 // Pays an update in at once, and stops each weight at the end of its range. This is for a table
 // that may be diverging. Any other comes here once in thousands of steps, to measure its headroom.
 fn Weights.update_each_cell(edit self, change: i32) {
-  claim @places == old @places and @recent == old @recent and @ride == old @ride
+  claim @directory == old @directory and @recent == old @recent and @ride == old @ride
   claim @is_update_of(old self, change)
 
   proof spare_cells_are_blank(self)
 
   @headroom = 0  // Nothing more is known until every weight has been seen.
   var largest = 0
-  for number in 1..directory.number_of(@places.last_cell) + 1 {
+  for number in 1..number_of(@directory.last_cell) + 1 {
     invariant every cell: Cell {
       if no_cell < cell < number * words_per_cell {
         @cell_weight(cell)

@@ -160,7 +160,7 @@ test "tables with the same steps and trail are unequal if one stored weight diff
   var other = copy weights, expected = weights.all()
   expect other == weights
 
-  other.words[other.places.find(u32(slot))] += 1
+  other.words[other.directory.find(u32(slot))] += 1
   expected[slot] += 1
   expect other.all() == expected
   expect other != weights and weights != other

@@ -22,7 +22,7 @@ spec fn Weights.cell_weight(self, cell: Cell) -> Int {
 }
 
 spec fn Weights.cell_at(self, active: Tiles, pedal: Pedal, grid: Seat) -> Cell {
-  @places.cell_of(tiles.pair_of(active[grid], pedal))
+  @directory.cell_of(tiles.pair_of(active[grid], pedal))
 }
 
 spec fn Weights.are_cells_of(self, step: Step, cells: Cells) -> Bool {
@@ -58,19 +58,19 @@ proof fn new_trail_has_only_no_cell(recent: Trail) {
 
 proof fn spare_cells_are_blank(learned: Weights) {
   claim every cell: Cell {
-    if cell > learned.places.last_cell {
+    if cell > learned.directory.last_cell {
       every seat in 0..trail.max_steps { learned.recent.tiles_in(seat, cell) == 0 }
     }
   }
 
   claim every cell: Cell {
-    if cell > learned.places.last_cell {
+    if cell > learned.directory.last_cell {
       learned.words[cell + 1] == 0 and learned.cell_weight(cell) == 0
     }
   }
 
   prove every cell: Cell {
-    if cell > learned.places.last_cell {
+    if cell > learned.directory.last_cell {
       counts_of(learned.recent, cell) == 0
         and unpaid_to(learned.recent, cell) == 0
         and every seat in 0..trail.max_steps { learned.recent.tiles_in(seat, cell) == 0 }

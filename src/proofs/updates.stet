@@ -70,7 +70,7 @@ proof fn slot_is_owed_what_its_cell_is_due(
   require after.ride == before.ride, after.mapping() == before.mapping()
   require 0 <= slot < before.slot_count()
 
-  spec cell = before.places.cell_for(slot)
+  spec cell = before.directory.cell_for(slot)
   claim after.owed(slot, change)
     == if cell == no_cell { 0 } else { due_to(before.recent, cell, change) }
 
@@ -93,7 +93,7 @@ proof fn slot_is_owed_what_its_cell_is_due(
 proof fn slot_has_its_cells_tiles(learned: Weights, slot: Int, age: Age) {
   require 0 <= slot < learned.slot_count()
 
-  spec cell = learned.places.cell_for(slot)
+  spec cell = learned.directory.cell_for(slot)
   spec recent = learned.recent
   claim learned.tiles_in(slot, age)
     == if cell == no_cell or age >= recent.size {
@@ -108,7 +108,7 @@ proof fn slot_has_its_cells_tiles(learned: Weights, slot: Int, age: Age) {
     slots = tiles.slots_of(step.active, step.pedal, learned.mapping())
     prove every grid in 0..tiles.grid_count {
       recent.at(age)[grid] != no_cell
-        and recent.at(age)[grid] == learned.places.cell_for(slots[grid])
+        and recent.at(age)[grid] == learned.directory.cell_for(slots[grid])
     }
 
     prove every grid in 0..tiles.grid_count {

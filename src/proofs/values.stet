@@ -2,7 +2,7 @@
 part of weights
 
 spec fn Weights.has_values_unless_missing(self, active: Tiles, values: Values) -> Bool {
-  if @places.has_tiles(active) {
+  if @directory.has_tiles(active) {
     values[0] < missing / 2 and @has_values(active, values)
   } else {
     values[0] >= missing / 2
@@ -82,8 +82,8 @@ spec fn tiles_among(recent: Trail, seat: Seat, cells: Cells) -> Int {
 
 proof fn cells_give_the_value(learned: Weights, active: Tiles, pedal: Pedal) {
   spec total = learned.value_by_cells(active, pedal)
-  claim (total < missing / 2) == learned.places.has_tiles(active)
-  claim if learned.places.has_tiles(active) { total == learned.value_of(active, pedal) }
+  claim (total < missing / 2) == learned.directory.has_tiles(active)
+  claim if learned.directory.has_tiles(active) { total == learned.value_of(active, pedal) }
 
   prove unpaid_to(learned.recent, no_cell) == 0 by {
     prove every seat in 0..trail.max_steps {
@@ -95,7 +95,7 @@ proof fn cells_give_the_value(learned: Weights, active: Tiles, pedal: Pedal) {
 
   prove every grid, tile in active {
     (learned.cell_at(active, pedal, grid) == no_cell)
-      == (learned.places.cell_of(Int(tile)) == no_cell)
+      == (learned.directory.cell_of(Int(tile)) == no_cell)
   }
 
   unfold learned.value_by_cells(active, pedal)
