@@ -4,10 +4,15 @@ const right = "\x1b[C"
 const left = "\x1b[D"
 
 // A Session runs the view with no terminal.
-type Screen { state: Dial, session: ui.Session }
+type Screen { state: Dial, session: ui.Session, size: (Int, Int) }
 
 fn Screen.new(settings: Settings, size: (Int, Int) = (80, 24)) -> Screen {
-  Screen { state: Dial.new(settings), session: ui.Session.new(size) }
+  Screen { state: Dial.new(settings), session: ui.Session.new(size), size }
+}
+
+fn Screen.resize(edit self, size: (Int, Int)) {
+  @size = size
+  @session.resize(size)
 }
 
 fn Screen.text(edit self) -> Text {
@@ -25,7 +30,17 @@ fn Screen.after(edit self, keys: Str, ticks: Int) -> Text {
   @text()
 }
 
+// Types any keys, and returns the top line. The hint is never anywhere else.
+fn Screen.top_line(edit self, after: Str = "") -> Text {
+  lines = @after(after, 0).lines()
+  expect not lines[1..].any(line => line.contains("Enlarge"))
+  lines[0]
+}
+
 const quick = Settings { mapping: :hashed(64), steps: 200, seed: 1 }
+const usual = Settings { mapping: :hashed(65_536), steps: 2_000_000, seed: 1 }
+
+// ---- The panels ----
 
 test "it trains, and then shows the balancing time, the crowding and the replay" {
   var screen = Screen.new(quick)
@@ -40,23 +55,6 @@ test "it trains, and then shows the balancing time, the crowding and the replay"
   expect text.contains("% of {outcome.crowding.pairs.with_commas()} tile-action pairs")
   expect text.contains("at most {outcome.crowding.worst}")
   expect screen.after("", 9).contains("The median ride: 0.5 of")
-}
-
-test "the arrows turn the dial" {
-  var screen = Screen.new(quick)
-  training = screen.after(down, 0)
-  expect training.contains("Training") and training.contains(">       32 ·")
-  expect screen.after("", 1).contains("╭ 32 slots in 128 B")
-  expect screen.after(up, 1).contains("╭ 64 slots in 256 B")
-}
-
-test "p pauses the replay, and r starts it again" {
-  var screen = Screen.new(quick)
-  _ = screen.after("", 10)
-  paused = screen.after("p", 0)
-  expect paused.contains("ride: 0.5 of") and paused.contains("paused")
-  expect screen.after("", 5) == paused
-  expect screen.after("pr", 3).contains("ride: 0.2 of")
 }
 
 test "the chosen size stays in sight on a short screen" {
@@ -110,46 +108,60 @@ test "each kind of slot gets its share of the bar, and a rarer kind never gets m
   }
 }
 
-type Side = Int where 1 <= it <= 100
-
-test "the screen can be any size" (columns: Side, rows: Side) {
-  var screen = Screen.new(quick, (columns, rows))
-  _ = screen.after("", 3)
-  screen.expect_top_line(columns, rows)
+// Trains the rider, and returns the screen at the last tick of its replay.
+fn Screen.at_end(edit self) -> Text {
+  @state.train(@state.steps())
+  outcome = @state.outcome() else panic("the rider has finished")
+  for _ in 1..replay.tick_count(outcome.score.median_ride) { @state.play() }
+  @text()
 }
 
-const usual = Settings { mapping: :hashed(65_536), steps: 2_000_000, seed: 1 }
+// How many columns the rider covers, from its first dot to its last. The stage's own row is the one
+// above the graph, whose middle row is labeled.
+fn rider_width(screen: Str) -> Int {
+  lines = screen.lines()
+  label_row = lines.find_where(line => line.starts_with("│lean")) else panic("there's a graph")
+  var columns = List<Int>()
+  for line in lines[..label_row - 2] {
+    for column, char in line.char_list() {
+      if char is '⠁'..='⣿' { columns.push(column) }
+    }
+  }
 
-fn top_line_at(columns: Int, rows: Int, seed: u64 = 1) -> Text {
-  var screen = Screen.new(Settings { ..usual, seed }, (columns, rows))
-  screen.text().lines()[0]
+  columns.sort()
+  columns[columns.size - 1] - columns[0] + 1
 }
 
-test "at 80 by 24, the top line has the name, and there's no hint" {
-  var screen = Screen.new(usual, (80, 24))
-  text = screen.text()
-  expect text.starts_with("The Drunken Unicyclist") and not text.contains("Enlarge")
+// From wheel to head, a rider on the floor is 31 dots long at 80 by 24, and 68 at 120 by 40. A
+// column has two dots.
+test "a rider that topples at the right of the stage shows at full length" {
+  set_time_limit(120s)
+  var screen = Screen.new(Settings { ..usual, mapping: :hashed(2048) })
+  small = screen.at_end()
+  screen.resize((120, 40))
+  large = screen.text()
+  for text in [small, large] {
+    expect text.contains("Splat!")
+    expect text.contains("37.9 of 37.9 s") and text.contains("38.1 s on average")
+  }
+
+  expect rider_width(small) is 16 | 17
+  expect rider_width(large) is 35 | 36
 }
 
-test "a smaller screen asks for more room" {
-  (columns, rows) = each((120, 16), (79, 24), (80, 23))
-  line = top_line_at(columns, rows)
-  expect line.starts_with("Enlarge to 80x24 for the full view")
-  expect line.ends_with("2,000,000 training steps, seed 1")
+test "so does one that topples at the left" {
+  set_time_limit(120s)
+  var screen = Screen.new(Settings { ..usual, mapping: :hashed(512), seed: 3 })
+  text = screen.at_end()
+  expect text.contains("Splat!") and text.contains("6.5 of 6.5 s")
+  expect rider_width(text) is 16 | 17
 }
 
-test "the steps and seed follow the hint only if they fit whole" {
-  expect top_line_at(67, 24)
-    == "Enlarge to 80x24 for the full view 2,000,000 training steps, seed 1"
-  expect top_line_at(each(66, 40), 24) == "Enlarge to 80x24 for the full view"
-  expect top_line_at(34, 1) == "Enlarge to 80x24 for the full view"
-  expect top_line_at(80, 16, seed: u64.max_value()) == "Enlarge to 80x24 for the full view"
-}
+// ---- The top line ----
 
-// Checks the top line against the rule, at whatever size the screen has.
-fn Screen.expect_top_line(edit self, columns: Int, rows: Int) {
-  text = @text()
-  line = text.lines()[0]
+// The rule for the top line. It's written apart from the view's code, so that it can check it.
+fn Screen.plain_top_line(self) -> Text {
+  (columns, rows) = @size
   request = "Enlarge to 80x24 for the full view"
   details = report.describe(@state.trainer.settings.steps, @state.trainer.settings.seed)
   if columns >= 80 and rows >= 24 {
@@ -159,12 +171,62 @@ fn Screen.expect_top_line(edit self, columns: Int, rows: Int) {
       ""
     }
 
-    expect line == name + details.pad_start(columns - name.size) and not text.contains("Enlarge")
+    name + details.pad_start(columns - name.size)
   } else if "{request} {details}".size <= columns {
-    expect line == request + details.pad_start(columns - request.size)
+    request + details.pad_start(columns - request.size)
   } else {
-    expect line == request.first_bytes(columns).trim_end()
+    request.first_bytes(columns).trim_end()
   }
+}
+
+test "at 80 by 24, the top line has the name, and there's no hint" {
+  var screen = Screen.new(usual, (80, 24))
+  line = screen.top_line()
+  expect line.starts_with("The Drunken Unicyclist") and not line.contains("Enlarge")
+}
+
+test "the top line says 1 training step, and then 2 training steps" {
+  var screen = Screen.new(Settings { ..usual, steps: 1 })
+  expect screen.top_line().ends_with(" 1 training step, seed 1")
+  expect screen.top_line(after: right).ends_with(" 2 training steps, seed 1")
+}
+
+test "the name gives way when Right makes the steps and seed too long for it" {
+  var screen = Screen.new(Settings { ..usual, steps: 500_000_000_000, seed: u64.max_value() })
+  expect screen.top_line()
+    == "The Drunken Unicyclist 500,000,000,000 training steps, seed 18446744073709551615"
+
+  details = "1,000,000,000,000 training steps, seed 18446744073709551615"
+  expect screen.top_line(after: right) == " ".repeat(21) + details
+  screen.resize((81, 24))
+  expect screen.top_line() == " ".repeat(22) + details
+  screen.resize((82, 24))
+  expect screen.top_line() == "The Drunken Unicyclist {details}"
+}
+
+test "the most steps and the largest seed show whole at 80 by 24" {
+  var screen =
+    Screen.new(Settings { ..usual, steps: 72_057_594_037_927_936, seed: u64.max_value() })
+  expect screen.top_line()
+    == " ".repeat(16) + "72,057,594,037,927,936 training steps, seed 18446744073709551615"
+}
+
+test "a smaller screen asks for more room" {
+  var screen = Screen.new(usual, each((120, 16), (79, 24), (80, 23)))
+  line = screen.top_line()
+  expect line.starts_with("Enlarge to 80x24 for the full view")
+  expect line.ends_with("2,000,000 training steps, seed 1")
+}
+
+test "the steps and seed follow the hint only if they fit whole" {
+  var fitting = Screen.new(usual, (67, 24))
+  expect fitting.top_line() == "Enlarge to 80x24 for the full view 2,000,000 training steps, seed 1"
+
+  var narrow = Screen.new(usual, each((66, 24), (40, 24), (34, 1)))
+  expect narrow.top_line() == "Enlarge to 80x24 for the full view"
+
+  var long_seed = Screen.new(Settings { ..usual, seed: u64.max_value() }, (80, 16))
+  expect long_seed.top_line() == "Enlarge to 80x24 for the full view"
 }
 
 // The lengths of the steps and the seed decide what fits, so every length of each is tried.
@@ -174,7 +236,7 @@ test "the top line follows its rule, however long the steps and the seed are" {
     for seed_power in 0..20 {
       settings = Settings { ..quick, steps: 10.pow(steps_power), seed: u64(10).pow(seed_power) }
       var screen = Screen.new(settings, (columns, rows))
-      screen.expect_top_line(columns, rows)
+      expect screen.top_line() == screen.plain_top_line()
     }
   }
 }
@@ -182,106 +244,64 @@ test "the top line follows its rule, however long the steps and the seed are" {
 test "the hint is there just when the screen is too small, in training, replay and pause" {
   (columns, rows) = (each(1, 33, 34, 35, 60, 61, 79, 80, 81), each(1, 2, 3, 23, 24, 25))
   var screen = Screen.new(quick, (columns, rows))
-  screen.expect_top_line(columns, rows)
+  expect screen.top_line() == screen.plain_top_line()
   expect screen.state.is_training()
   for keys in ["", "p"] {
     _ = screen.after(keys, 1)
-    screen.expect_top_line(columns, rows)
+    expect screen.top_line() == screen.plain_top_line()
   }
 
   expect screen.state.is_paused and not screen.state.is_training()
 }
 
-type Action = resize(Side, Side) | shrink | grow | train_more | train_less | pause | rewind | wait
+type Side = Int where 1 <= it <= 100
 
-test "resizing brings the hint or takes it away, and leaves the dial as it would have been" (
-  seed: u64,
-  actions: List<Action>,
-) {
-  expect_resizing_is_harmless(seed, actions.filter(action => action is not :train_more))
+test "the screen can be any size" (columns: Side, rows: Side) {
+  var screen = Screen.new(quick, (columns, rows))
+  _ = screen.after("", 3)
+  expect screen.top_line() == screen.plain_top_line()
 }
 
-// Each Right doubles the training, so a long list of actions would take too long.
-type FewActions = List<Action> where it.size <= 12
+// ---- The keys ----
 
-test "that holds as the training steps change too" (seed: u64, actions: FewActions) {
-  expect_resizing_is_harmless(seed, actions)
-}
-
-fn expect_resizing_is_harmless(seed: u64, actions: [Action]) {
-  settings = Settings { ..quick, seed }
-  var resized = Screen.new(settings), steady = Screen.new(settings), size = (80, 24)
-  for action in actions {
-    if action is :resize(columns, rows) {
-      size = (columns, rows)
-      resized.session.resize(size)
-    }
-
-    (keys, ticks) = match action {
-      :resize(_, _) => ("", 0)
-      :shrink => (down, 0)
-      :grow => (up, 0)
-      :train_more => (right, 0)
-      :train_less => (left, 0)
-      :pause => ("p", 0)
-      :rewind => ("r", 0)
-      :wait => ("", 1)
-    }
-
-    _ = resized.after(keys, ticks)
-    _ = steady.after(keys, ticks)
-    resized.expect_top_line(size.0, size.1)
-    got = resized.state
-    expected = steady.state
-    expect got.notches == expected.notches and got.position == expected.position
-    expect got.is_paused == expected.is_paused and got.tick == expected.tick
+test "the bottom line names all seven keys at 80 columns, in training, replay and pause" {
+  var screen = Screen.new(quick)
+  for (keys, ticks) in [("", 0), ("", 1), ("p", 0)] {
+    expect screen.after(keys, ticks).lines()[23]
+      == "down shrink  up grow  right train more  left less  p pause  r replay  q quit"
   }
-
-  resized.session.resize((80, 24))
-  expect resized.text() == steady.text()
 }
 
-fn Screen.top_line_after(edit self, keys: Str) -> Text { @after(keys, 0).lines()[0] }
+test "the arrows turn the dial" {
+  var screen = Screen.new(quick)
+  training = screen.after(down, 0)
+  expect training.contains("Training") and training.contains(">       32 ·")
+  expect screen.after("", 1).contains("╭ 32 slots in 128 B")
+  expect screen.after(up, 1).contains("╭ 64 slots in 256 B")
+}
+
+test "p pauses the replay, and r starts it again" {
+  var screen = Screen.new(quick)
+  _ = screen.after("", 10)
+  paused = screen.after("p", 0)
+  expect paused.contains("ride: 0.5 of") and paused.contains("paused")
+  expect screen.after("", 5) == paused
+  expect screen.after("pr", 3).contains("ride: 0.2 of")
+}
 
 test "Right doubles the training steps, and Left takes back one doubling" {
   var screen = Screen.new(usual)
-  expect screen.top_line_after(right + right).ends_with(" 8,000,000 training steps, seed 1")
+  expect screen.top_line(after: right + right).ends_with(" 8,000,000 training steps, seed 1")
   for steps in ["4,000,000", "2,000,000", "2,000,000"] {
-    expect screen.top_line_after(left).ends_with(" {steps} training steps, seed 1")
+    expect screen.top_line(after: left).ends_with(" {steps} training steps, seed 1")
   }
-}
-
-test "the top line says 1 training step, and then 2 training steps" {
-  var screen = Screen.new(Settings { ..usual, steps: 1 })
-  expect screen.top_line_after("").ends_with(" 1 training step, seed 1")
-  expect screen.top_line_after(right).ends_with(" 2 training steps, seed 1")
 }
 
 test "Right stops at the most steps that --steps accepts" {
   var screen = Screen.new(Settings { ..usual, steps: 36_028_797_018_963_968 })
   for _ in 0..2 {
-    expect screen.top_line_after(right).ends_with(" 72,057,594,037,927,936 training steps, seed 1")
+    expect screen.top_line(after: right).ends_with(" 72,057,594,037,927,936 training steps, seed 1")
   }
-}
-
-test "the name gives way when Right makes the steps and seed too long for it" {
-  var screen = Screen.new(Settings { ..usual, steps: 500_000_000_000, seed: u64.max_value() })
-  expect screen.top_line_after("")
-    == "The Drunken Unicyclist 500,000,000,000 training steps, seed 18446744073709551615"
-
-  details = "1,000,000,000,000 training steps, seed 18446744073709551615"
-  expect screen.top_line_after(right) == " ".repeat(21) + details
-  screen.session.resize((81, 24))
-  expect screen.top_line_after("") == " ".repeat(22) + details
-  screen.session.resize((82, 24))
-  expect screen.top_line_after("") == "The Drunken Unicyclist {details}"
-}
-
-test "the most steps and the largest seed show whole at 80 by 24" {
-  var screen =
-    Screen.new(Settings { ..usual, steps: 72_057_594_037_927_936, seed: u64.max_value() })
-  expect screen.top_line_after("")
-    == " ".repeat(16) + "72,057,594,037,927,936 training steps, seed 18446744073709551615"
 }
 
 test "an arrow that does nothing leaves the training alone" {
@@ -299,7 +319,7 @@ test "Left at the first number leaves the pause alone, and Right ends it" {
   expect paused.contains("ride: 0.5 of") and paused.contains("paused")
   expect screen.after(left, 5) == paused
 
-  expect screen.top_line_after(right).ends_with(" 2,000 training steps, seed 1")
+  expect screen.top_line(after: right).ends_with(" 2,000 training steps, seed 1")
   expect screen.text().contains("Training a new rider")
   playing = screen.after("", 10)
   expect playing.contains("╭ 65,536 slots") and playing.contains("ride: 0.5 of")
@@ -349,59 +369,50 @@ test "after Right during training, the panel shows the progress toward the new n
   expect training.contains(" 1,000,000 steps") and training == direct.after("", 1)
 }
 
-test "the bottom line names all seven keys at 80 columns, in training, replay and pause" {
-  var screen = Screen.new(quick)
-  for (keys, ticks) in [("", 0), ("", 1), ("p", 0)] {
-    expect screen.after(keys, ticks).lines()[23]
-      == "down shrink  up grow  right train more  left less  p pause  r replay  q quit"
-  }
+// ---- Resizing ----
+
+type Action = resize(Side, Side) | shrink | grow | train_more | train_less | pause | rewind | wait
+
+test "resizing brings the hint or takes it away, and leaves the dial as it would have been" (
+  seed: u64,
+  actions: List<Action>,
+) {
+  expect_resizing_is_harmless(seed, actions.filter(action => action is not :train_more))
 }
 
-// Trains the rider, and returns the screen at the last tick of its replay.
-fn Screen.at_end(edit self) -> Text {
-  @state.train(@state.steps())
-  outcome = @state.outcome() else panic("the rider has finished")
-  for _ in 1..replay.tick_count(outcome.score.median_ride) { @state.play() }
-  @text()
+// Each Right doubles the training, so a long list of actions would take too long.
+type FewActions = List<Action> where it.size <= 12
+
+test "that holds as the training steps change too" (seed: u64, actions: FewActions) {
+  expect_resizing_is_harmless(seed, actions)
 }
 
-// How many columns the rider covers, from its first dot to its last. The stage's own row is the one
-// above the graph, whose middle row is labeled.
-fn rider_width(screen: Str) -> Int {
-  lines = screen.lines()
-  label_row = lines.find_where(line => line.starts_with("│lean")) else panic("there's a graph")
-  var columns = List<Int>()
-  for line in lines[..label_row - 2] {
-    for column, char in line.char_list() {
-      if char is '⠁'..='⣿' { columns.push(column) }
+fn expect_resizing_is_harmless(seed: u64, actions: [Action]) {
+  settings = Settings { ..quick, seed }
+  var resized = Screen.new(settings), steady = Screen.new(settings)
+  for action in actions {
+    if action is :resize(columns, rows) { resized.resize((columns, rows)) }
+
+    (keys, ticks) = match action {
+      :resize(_, _) => ("", 0)
+      :shrink => (down, 0)
+      :grow => (up, 0)
+      :train_more => (right, 0)
+      :train_less => (left, 0)
+      :pause => ("p", 0)
+      :rewind => ("r", 0)
+      :wait => ("", 1)
     }
+
+    _ = resized.after(keys, ticks)
+    _ = steady.after(keys, ticks)
+    expect resized.top_line() == resized.plain_top_line()
+    got = resized.state
+    expected = steady.state
+    expect got.notches == expected.notches and got.position == expected.position
+    expect got.is_paused == expected.is_paused and got.tick == expected.tick
   }
 
-  columns.sort()
-  columns[columns.size - 1] - columns[0] + 1
-}
-
-// From wheel to head, a rider on the floor is 31 dots long at 80 by 24, and 68 at 120 by 40. A
-// column has two dots.
-test "a rider that topples at the right of the stage shows at full length" {
-  set_time_limit(120s)
-  var screen = Screen.new(Settings { ..usual, mapping: :hashed(2048) })
-  small = screen.at_end()
-  screen.session.resize((120, 40))
-  large = screen.text()
-  for text in [small, large] {
-    expect text.contains("Splat!")
-    expect text.contains("37.9 of 37.9 s") and text.contains("38.1 s on average")
-  }
-
-  expect rider_width(small) is 16 | 17
-  expect rider_width(large) is 35 | 36
-}
-
-test "so does one that topples at the left" {
-  set_time_limit(120s)
-  var screen = Screen.new(Settings { ..usual, mapping: :hashed(512), seed: 3 })
-  text = screen.at_end()
-  expect text.contains("Splat!") and text.contains("6.5 of 6.5 s")
-  expect rider_width(text) is 16 | 17
+  resized.resize((80, 24))
+  expect resized.text() == steady.text()
 }
