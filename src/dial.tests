@@ -1,40 +1,5 @@
 const settings = Settings { mapping: :hashed(20), steps: 300, seed: 5 }
 
-type Action = shrink | grow | train(u8) | finish_training | play
-
-test "however the dial is turned, each size has the outcome that it has by itself" (
-  actions: List<Action>,
-) {
-  var dial = Dial.new(settings), position = 0
-  for action in actions {
-    match action {
-      :shrink => {
-        dial.shrink()
-        position = min(position + 1, 4)
-      }
-      :grow => {
-        dial.grow()
-        position = max(position - 1, 0)
-      }
-      :train(steps) => dial.train(steps)
-      :finish_training => {
-        dial.train(settings.steps)
-        expect not dial.is_training()
-      }
-      :play => dial.play()
-    }
-
-    expect dial.notch().slot_count == [20, 10, 5, 2, 1][position]
-  }
-
-  for notch in dial.notches {
-    for steps, outcome in notch.outcomes {
-      expect outcome
-        == experiment.run(Settings { ..settings, mapping: :hashed(notch.slot_count), steps })
-    }
-  }
-}
-
 test "turning the dial retrains the rider, unless that size has been trained" {
   var dial = Dial.new(settings)
   dial.train(299)
@@ -58,6 +23,19 @@ test "leaving a size before it has finished discards its training" {
   expect dial.outcome() == experiment.run(settings)
 }
 
+test "one step can be doubled 56 times, and each doubling can be taken back" {
+  var dial = Dial.new(Settings { ..settings, steps: 1 })
+  for presses in 1..=60 {
+    dial.double_steps()
+    expect dial.steps() == 2.pow(min(presses, 56))
+  }
+
+  for presses in 1..=60 {
+    dial.undo_doubling()
+    expect dial.steps() == 2.pow(max(56 - presses, 0))
+  }
+}
+
 test "the replay waits for training, can be paused, and loops" {
   var dial = Dial.new(settings)
   dial.play()
@@ -74,63 +52,86 @@ test "the replay waits for training, can be paused, and loops" {
   expect dial.tick == 0
 }
 
-type Move = down | up | right | left | practice(u8)
+// One long practice finishes any rider whose steps haven't been doubled.
+const long_practice = 300
+type FewSteps = Size where it <= long_practice
 
-test "a rider that has finished is shown at once, and any other starts from nothing" (
-  first_steps: u8,
+type Action = shrink | grow | double_steps | undo_doubling | train(u8) | train_long | play
+
+// The dial, kept the plain way. A rider is known by its position and its doublings.
+type PlainDial {
+  sizes: List<SlotCount>,
+  first_steps: Size,
   seed: u64,
-  moves: List<Move>,
-) {
-  var dial = Dial.new(Settings { mapping: :hashed(5), steps: first_steps, seed })
-  var position = 0, doublings = 0, steps_done = 0, finished = Map<(Int, Int), Outcome>()
-  for move in moves {
-    before = (position, doublings)
-    match move {
-      :down => {
-        dial.shrink()
-        position = min(position + 1, 2)
-      }
-      :up => {
-        dial.grow()
-        position = max(position - 1, 0)
-      }
-      :right => {
-        dial.double_steps()
-        if 0 < Int(first_steps) * 2.pow(doublings + 1) <= 2.pow(56) { doublings += 1 }
-      }
-      :left => {
-        dial.undo_doubling()
-        doublings = max(doublings - 1, 0)
-      }
-      :practice(slice) => {
-        dial.train(slice)
-        steps_done += slice
-      }
-    }
+  position: Int = 0,
+  doublings: Int = 0,
+  steps_done: Int = 0,
+  outcomes: Map<(Int, Int), Outcome> = Map(),
+}
 
-    chosen = (position, doublings)
-    steps = Int(first_steps) * 2.pow(doublings)
-    expected = Settings { mapping: :hashed([5, 2, 1][position]), steps, seed }
-    if chosen != before { steps_done = 0 }
-    if move is :practice(_) and steps_done >= steps and not finished.has(chosen) {
-      finished[chosen] = experiment.run(expected)
-    }
+fn PlainDial.rider(self) -> (Int, Int) { (@position, @doublings) }
 
-    expect dial.position == position and dial.trainer.settings == expected
-    expect dial.outcome() == finished.get(chosen)
-    if dial.is_training() { expect dial.trainer.steps_done == steps_done }
+fn PlainDial.steps(self) -> Int { @first_steps * 2.pow(@doublings) }
+
+fn PlainDial.settings(self) -> Settings {
+  Settings { mapping: :hashed(@sizes[@position]), steps: @steps(), seed: @seed }
+}
+
+fn PlainDial.train(edit self, steps: Int) {
+  @steps_done += steps
+  if @steps_done >= @steps() and not @outcomes.has(@rider()) {
+    @outcomes[@rider()] = experiment.run(@settings())
   }
 }
 
-test "one step can be doubled 56 times, and each doubling can be taken back" {
-  var dial = Dial.new(Settings { ..settings, steps: 1 })
-  for presses in 1..=60 {
-    dial.double_steps()
-    expect dial.steps() == 2.pow(min(presses, 56))
+fn PlainDial.act(edit self, action: Action) {
+  before = @rider()
+  match action {
+    :shrink => @position = min(@position + 1, @sizes.size - 1)
+    :grow => @position = max(@position - 1, 0)
+    :double_steps => if 0 < 2 * @steps() <= 2.pow(56) { @doublings += 1 }
+    :undo_doubling => @doublings = max(@doublings - 1, 0)
+    :train(steps) => @train(steps)
+    :train_long => @train(long_practice)
+    :play => {}
   }
 
-  for presses in 1..=60 {
-    dial.undo_doubling()
-    expect dial.steps() == 2.pow(max(56 - presses, 0))
+  if @rider() != before { @steps_done = 0 }
+}
+
+fn Dial.act(edit self, action: Action) {
+  match action {
+    :shrink => @shrink()
+    :grow => @grow()
+    :double_steps => @double_steps()
+    :undo_doubling => @undo_doubling()
+    :train(steps) => @train(steps)
+    :train_long => @train(long_practice)
+    :play => @play()
+  }
+}
+
+test "however the dial is turned, each rider starts afresh, and has the outcome that it has by itself" (
+  first_steps: FewSteps,
+  seed: u64,
+  actions: List<Action>,
+) {
+  sizes: List<SlotCount> = each([5, 2, 1], [20, 10, 5, 2, 1])
+  var dial = Dial.new(Settings { mapping: :hashed(sizes[0]), steps: first_steps, seed })
+  var plain = PlainDial { sizes, first_steps, seed }
+  for action in actions {
+    dial.act(action)
+    plain.act(action)
+    expect dial.position == plain.position and dial.notch().slot_count == sizes[plain.position]
+    expect dial.trainer.settings == plain.settings()
+    expect dial.outcome() == plain.outcomes.get(plain.rider())
+    expect dial.is_training() != plain.outcomes.has(plain.rider())
+    if dial.is_training() { expect dial.trainer.steps_done == plain.steps_done }
+  }
+
+  // The riders that have been left keep their outcomes too, and no other has one.
+  expect dial.notches.sum(notch => notch.outcomes.size) == plain.outcomes.size
+  for (position, doublings), outcome in plain.outcomes {
+    expect dial.notches[position].outcomes.get(first_steps * 2.pow(doublings)) == outcome
   }
 }
