@@ -1,4 +1,5 @@
 import random
+import ./braille { dots_in }
 import ./luck { within_either_way }
 import ./training { Settings, Trainer }
 import ./weights { Weights }
@@ -13,7 +14,7 @@ fn stage_text(shown: Ride, tick: Size) -> Text {
 
 // The first row that has any dots, which is where the rider's head is.
 fn top_row(picture: Str) -> Int? {
-  picture.lines().find_where(line => line.chars.any(char => char is '⠁'..='⣿'))
+  picture.lines().find_where(line => dots_in(line).any(dots => dots != 0))
 }
 
 test "a rider that topples starts upright and ends on the floor" {
@@ -67,11 +68,6 @@ test "any moment can be drawn at any size" (seed: u64, tick: u8, columns: Side, 
   var frame = Frame.new((columns, rows))
   draw_stage(edit frame, untrained_ride(seed), tick)
   draw_wobble(edit frame, untrained_ride(seed), tick)
-}
-
-// The dots in each cell of a row, as bits. A letter has none.
-fn dots_in(line: Str) -> List<Int> {
-  line.char_list().map(char => if char is '⠁'..='⣿' { Int(char) - 0x2800 } else { 0 })
 }
 
 // The rider has its full size, and every dot of its head and its wheel ends up on the screen.

@@ -1,3 +1,5 @@
+import ./braille { dots_in }
+
 const down = "\x1b[B"
 const up = "\x1b[A"
 const right = "\x1b[C"
@@ -123,8 +125,8 @@ fn rider_width(screen: Str) -> Int {
   label_row = lines.find_where(line => line.starts_with("│lean")) else panic("there's a graph")
   var columns = List<Int>()
   for line in lines[..label_row - 2] {
-    for column, char in line.char_list() {
-      if char is '⠁'..='⣿' { columns.push(column) }
+    for column, dots in dots_in(line) {
+      if dots != 0 { columns.push(column) }
     }
   }
 
