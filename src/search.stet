@@ -76,7 +76,8 @@ pub fn run(troupe: Troupe, largest: SlotCount, goal: Goal) -> Search {
   run_with(largest, goal, sizes_at_once, mappings => troupe.try_tables(mappings))
 }
 
-fn run_with(
+// The search itself, with any way of trying tables. Tests give it made-up riders.
+pub fn run_with(
   largest: SlotCount,
   goal: Goal,
   sizes_at_once: Size,
