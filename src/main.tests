@@ -32,7 +32,14 @@ fn expect_refused(command_line: Str, option: Str) {
 // ---- Options ----
 
 test "a setting that's out of range is refused" with scenarios {
-  option = each("--slots 0", "--slots 1048577", "--slots x", "--steps -1", "--seed -1")
+  option = each(
+    "--slots 0",
+    "--slots 1048577",
+    "--slots x",
+    "--steps -1",
+    "--seed -1",
+    "--seed 18446744073709551616",
+  )
   expect_refused("{each("sweep", "enough")} {option}", option)
 }
 
@@ -64,6 +71,20 @@ test "enough's options may come before it, as the others may" with scenarios {
     result = run_command("--slots 1 --steps 0 --riders 2 --goal 1 enough")
     expect result.stdout.starts_with("0 training steps, seed 1, 2 riders, goal 1%\n")
   })
+
+  expect_output(
+    "--slots 40 --steps 3000 --seed 9 --riders 3 --goal 40 enough",
+    """
+      3,000 training steps, seed 9, 3 riders, goal 40%
+
+       slots     memory  colliding  worst  upright   best  kept
+      98,304  384.0 KiB         0%  4.6 s    5.5 s  6.1 s  100%  collision-free
+          40      160 B       100%  1.5 s    2.0 s  2.6 s   36%  misses
+
+      Not enough: 40 slots (160 B)
+      Even the collision-free riders average under 30 s, so try more --steps.
+      """,
+  )
 }
 
 // ---- The dial ----
@@ -79,9 +100,10 @@ test "the dial is the default, and ends with q or Ctrl-C" with scenarios {
 }
 
 test "with no terminal, the dial points to sweep" with scenarios {
+  command_line = each("dial", "--slots 8 --steps 100")
   with_tool(() => {
-    result = run_command("dial")
-    expect result.exit_code == 1 and result.stderr.contains("sweep")
+    result = run_command(command_line)
+    expect result.exit_code == 1 and result.stdout == "" and result.stderr.contains("sweep")
   })
 }
 
@@ -150,6 +172,26 @@ test "a sweep can train for just two steps" with scenarios {
       slots  memory  pairs/slot  colliding  finished  upright
           3    12 B         3.0       100%        0%    1.3 s  ▌
           1     4 B         9.0       100%        0%    1.3 s  ▌
+      """,
+  )
+}
+
+test "a sweep rounds each half down, and its seed can be 0" with scenarios {
+  expect_sweep(
+    "sweep --slots 511 --steps 40000 --seed 0",
+    """
+      40,000 training steps, seed 0
+
+      slots   memory  pairs/slot  colliding  finished  upright
+        511  2.0 KiB        17.0       100%        0%    4.6 s  █▋
+        255   1020 B        35.1       100%        0%    3.5 s  █▎
+        127    508 B        63.6       100%        0%    3.5 s  █▎
+         63    252 B       133.9       100%        0%    2.1 s  ▊
+         31    124 B       216.6       100%        0%    1.4 s  ▌
+         15     60 B       483.7       100%        0%    1.8 s  ▋
+          7     28 B      1148.3       100%        0%    1.6 s  ▋
+          3     12 B      2502.7       100%        0%    2.4 s  ▉
+          1      4 B      1471.0       100%        0%    1.4 s  ▌
       """,
   )
 }
@@ -371,6 +413,21 @@ test "--csv has a line for each rider, and hashes even 98,304 slots" with scenar
       hashed,92160,0,17292,2445,0,21964
       hashed,49152,18446744073709551615,17341,4403,1,33179
       hashed,49152,0,16576,4103,1,30807
+      """,
+  )
+}
+
+test "--csv shows a first size that misses, and no other" with scenarios {
+  expect_output(
+    "enough --slots 1000 --steps 100000 --seed 4 --riders 3 --csv",
+    """
+      table,slots,seed,pairs,colliding_pairs,finished_rides,steps_upright
+      free,98304,4,11439,0,52,91611
+      free,98304,5,12807,0,51,93685
+      free,98304,6,12367,0,37,85751
+      hashed,1000,4,11446,11446,0,14786
+      hashed,1000,5,10909,10909,0,14947
+      hashed,1000,6,12097,12097,0,18850
       """,
   )
 }

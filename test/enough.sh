@@ -52,6 +52,37 @@ Enough: 15,360 slots (60.0 KiB)
 A size that isn't shown may miss the goal, even if it's larger.
 END
 
+# Only a size that does as well as the collision-free table meets the highest goal.
+"$PROGRAM" enough --steps 1000000 --seed 2 --riders 1 --goal 100 > highest_goal
+diff - highest_goal <<'END'
+1,000,000 training steps, seed 2, 1 rider, goal 100%
+
+ slots     memory  colliding   worst  upright    best  kept
+98,304  384.0 KiB         0%  58.5 s   58.5 s  58.5 s  100%  collision-free
+65,536  256.0 KiB        20%  59.3 s   59.3 s  59.3 s  101%  meets
+32,768  128.0 KiB        44%  59.0 s   59.0 s  59.0 s  100%  meets
+30,720  120.0 KiB        45%  56.9 s   56.9 s  56.9 s   97%  misses
+16,384   64.0 KiB        68%  56.4 s   56.4 s  56.4 s   96%  misses
+
+Enough: 32,768 slots (128.0 KiB)
+A size that isn't shown may miss the goal, even if it's larger.
+END
+
+# The most riders, and the lowest goal.
+"$PROGRAM" enough --slots 2 --steps 5000 --riders 100 --goal 1 > most_riders
+diff - most_riders <<'END'
+5,000 training steps, seed 1, 100 riders, goal 1%
+
+ slots     memory  colliding  worst  upright    best  kept
+98,304  384.0 KiB         0%  4.1 s    6.9 s  16.3 s  100%  collision-free
+     2        8 B       100%  1.7 s    1.9 s   2.1 s   27%  meets
+     1        4 B       100%  1.2 s    1.3 s   1.5 s   19%  meets
+
+Enough: 1 slot (4 B)
+A size that isn't shown may miss the goal, even if it's larger.
+Even the collision-free riders average under 30 s, so try more --steps.
+END
+
 # The number of cores changes which sizes are trained ahead, and nothing that's printed.
 figures() { STET_CORES=$1 "$PROGRAM" enough --steps 20000 --goal 30 --riders "$2" --csv; }
 figures 1 3 > three
