@@ -1,9 +1,7 @@
 // The experiment: train a new rider for each size of table, and see how it does.
-import cores
-import parallel
 import ./crowding { Crowding }
 import ./ride { Score }
-import ./schedule { Schedule }
+import ./schedule
 import ./tiles { SlotCount }
 import ./training { Settings, Trainer }
 
@@ -44,26 +42,7 @@ pub fn halvings(largest: SlotCount) -> List<SlotCount> {
 
 pub fn sweep(settings: Settings) -> List<Outcome> {
   sizes = halvings(settings.mapping.slot_count())
-  run_all(sizes.map(size => Settings { ..settings, mapping: :hashed(size) }), assess)
-}
 
-// That's about 15 ms, which is far longer than it takes to move a rider to another core.
-const short_turn = 250_000
-
-// The riders share nothing, so they train on all cores with the same results as on one.
-pub fn run_all<R: Owned>(entries: [Settings], measure: pure fn(Trainer) -> R) -> List<R> {
-  core_count = cores.count()
-  done = parallel.work_through(
-    Schedule<R>.new(entries, core_count, short_turn),
-    at_once: core_count,
-    next: (edit turns) => turns.next_turn(),
-    run: (take waiting) => {
-      var rider = waiting
-      rider.take_turn(measure)
-      rider
-    },
-    finish: (edit turns, take rider) => turns.end_turn(rider),
-  )
-
-  done.into_results()
+  // The last table has one slot and is the slowest, so it's good that the schedule starts it first.
+  schedule.run_all(sizes.map(size => Settings { ..settings, mapping: :hashed(size) }), assess)
 }

@@ -47,3 +47,8 @@ test "five riders on four cores take about a quarter longer than four, and not t
 
   expect rounds == 10
 }
+
+test "the last entry starts first, and then the others in order" {
+  var schedule = Schedule<Outcome>.new(entries_from(8, 0), 4, 10)
+  for index in [3, 0, 1, 2] { expect schedule.next_turn()?.index == index }
+}

@@ -1,6 +1,7 @@
 // A trial of one table: several riders train in it from nothing, each with a seed of its own.
 import ./experiment
 import ./ride
+import ./schedule
 import ./tiles { Mapping, SlotCount }
 import ./training { Settings, Trainer }
 import ./unicycle
@@ -51,7 +52,7 @@ fn Troupe.entries(self, mapping: Mapping) -> List<Settings> {
 
 // The riders of all of these tables share the cores.
 pub fn Troupe.try_tables(self, mappings: [Mapping]) -> List<Trial> {
-  tallies = experiment.run_all(mappings.flat_map(mapping => @entries(mapping)), tally)
+  tallies = schedule.run_all(mappings.flat_map(mapping => @entries(mapping)), tally)
   List.filled_by(mappings.size, index => {
     first = index * @rider_count
     Trial { mapping: mappings[index], riders: tallies[first..first + @rider_count] }
