@@ -1,5 +1,6 @@
 // The dial's state. It knows nothing of the screen or the clock.
-import ./experiment { Outcome }
+import ./halving { halvings }
+import ./outcome { Outcome, assess }
 import ./replay
 import ./tiles { SlotCount }
 import ./training { Settings, Trainer }
@@ -43,8 +44,7 @@ pub fn Dial.new(settings: Settings) -> Dial {
   claim result.first_steps == settings.steps and result.trainer.settings == settings
 
   Dial {
-    notches: experiment.halvings(settings.mapping.slot_count())
-      .map(slot_count => Notch { slot_count }),
+    notches: halvings(settings.mapping.slot_count()).map(slot_count => Notch { slot_count }),
     first_steps: settings.steps,
     trainer: Trainer.new(settings),
   }
@@ -110,9 +110,7 @@ fn Dial.turn_to(edit self, position: Size, steps: Size) {
 pub fn Dial.train(edit self, max_steps: Size) {
   if not @is_training() { return }
   @trainer.train(max_steps)
-  if @trainer.is_done() {
-    @notches[@position].outcomes[@steps()] = experiment.assess(@trainer)
-  }
+  if @trainer.is_done() { @notches[@position].outcomes[@steps()] = assess(@trainer) }
 }
 
 // Moves the replay on by one tick. It starts again after its end.

@@ -1,3 +1,5 @@
+import ./solo
+
 const settings = Settings { mapping: :hashed(20), steps: 300, seed: 5 }
 
 test "turning the dial retrains the rider, unless that size has been trained" {
@@ -20,7 +22,7 @@ test "leaving a size before it has finished discards its training" {
   dial.train(299)
   expect dial.is_training()
   dial.train(1)
-  expect dial.outcome() == experiment.run(settings)
+  expect dial.outcome() == solo.run(settings)
 }
 
 test "one step can be doubled 56 times, and each doubling can be taken back" {
@@ -48,7 +50,7 @@ test "the replay waits for training, can be paused, and loops" {
   expect dial.tick == 1
 
   dial.is_paused = false
-  for _ in 1..replay.tick_count(experiment.run(settings).score.median_ride) { dial.play() }
+  for _ in 1..replay.tick_count(solo.run(settings).score.median_ride) { dial.play() }
   expect dial.tick == 0
 }
 
@@ -80,7 +82,7 @@ fn PlainDial.settings(self) -> Settings {
 fn PlainDial.train(edit self, steps: Int) {
   @steps_done += steps
   if @steps_done >= @steps() and not @outcomes.has(@rider()) {
-    @outcomes[@rider()] = experiment.run(@settings())
+    @outcomes[@rider()] = solo.run(@settings())
   }
 }
 

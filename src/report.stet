@@ -1,7 +1,7 @@
 // Puts outcomes into words, tables and bars.
 import printf
 import unicode
-import ./experiment { Outcome }
+import ./outcome { Outcome }
 import ./ride
 import ./search { Search }
 import ./training { Settings }

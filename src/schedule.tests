@@ -1,4 +1,6 @@
-import ./experiment { Outcome }
+import ./halving { halvings }
+import ./outcome { Outcome, assess }
+import ./solo
 import ./tiles { SlotCount }
 
 type CoreCount = Size where 1 <= it <= 6
@@ -8,8 +10,7 @@ type Picks = List<u8> where it.size <= 20
 
 // A rider for each halving, each with a seed of its own.
 fn entries_from(largest: SlotCount, steps: Size) -> List<Settings> {
-  experiment.halvings(largest)
-    .map(size => Settings { mapping: :hashed(size), steps, seed: u64(size) })
+  halvings(largest).map(size => Settings { mapping: :hashed(size), steps, seed: u64(size) })
 }
 
 // The picks say which of the turns that are under way ends first.
@@ -25,13 +26,13 @@ test "however the turns overlap, each rider has the outcome that it has by itsel
     while riding.size < core_count { riding.push(schedule.next_turn() else break) }
     if riding.is_empty() { break }
     var rider = riding.remove(Int(picks.get(turns) else 0) % riding.size)
-    rider.take_turn(experiment.assess)
+    rider.take_turn(assess)
     schedule.end_turn(rider)
     turns += 1
   }
 
   expect schedule.spare_trainers.size <= core_count + 1
-  expect schedule.into_results() == entries.map(experiment.run)
+  expect schedule.into_results() == entries.map(solo.run)
 }
 
 test "five riders on four cores take about a quarter longer than four, and not twice as long" {
@@ -40,7 +41,7 @@ test "five riders on four cores take about a quarter longer than four, and not t
   while schedule.results.has(none) {
     var riding = List<Rider<Outcome>>()
     for _ in 0..4 { riding.push(schedule.next_turn() else break) }
-    for edit rider in riding { rider.take_turn(experiment.assess) }
+    for edit rider in riding { rider.take_turn(assess) }
     for rider in take riding { schedule.end_turn(rider) }
     rounds += 1
   }

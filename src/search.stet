@@ -1,7 +1,7 @@
 // The search for how little memory is enough. It halves the table until a size misses the goal, and
 // then goes down by eighths from the last size that met, until another misses.
 import cores
-import ./experiment { is_descending }
+import ./halving { halvings, is_descending }
 import ./tiles { Mapping, SlotCount }
 import ./trial { Trial, Troupe }
 
@@ -85,7 +85,7 @@ pub fn run_with(
 ) -> Search {
   require sizes_at_once > 0
 
-  upcoming = experiment.halvings(largest)
+  upcoming = halvings(largest)
   var first_tables = hashed(upcoming.first_items(sizes_at_once))
   first_tables.insert(0, :collision_free)
   var batch = try_tables(first_tables)

@@ -1,5 +1,5 @@
 // A trial of one table: several riders train in it from nothing, each with a seed of its own.
-import ./experiment
+import ./outcome { assess }
 import ./ride
 import ./schedule
 import ./tiles { Mapping, SlotCount }
@@ -18,7 +18,7 @@ pub data Tally {
 }
 
 fn tally(trainer: Trainer) -> Tally {
-  outcome = experiment.assess(trainer)
+  outcome = assess(trainer)
   Tally {
     seed: trainer.settings.seed,
     pairs: outcome.crowding.pairs,

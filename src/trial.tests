@@ -1,3 +1,4 @@
+import ./experiment
 import ./plain
 
 test "seeds count up, and 0 comes after the largest" {

@@ -3,7 +3,7 @@ import extra/term_ui as ui
 import extra/tui { Run, Style }
 import ./crowding { Crowding }
 import ./dial { Dial, Notch }
-import ./experiment { Outcome }
+import ./outcome { Outcome }
 import ./replay
 import ./report
 import ./ride

@@ -1,4 +1,5 @@
 import ./braille { dots_in }
+import ./solo
 
 const down = "\x1b[B"
 const up = "\x1b[A"
@@ -49,7 +50,7 @@ test "it trains, and then shows the balancing time, the crowding and the replay"
   expect screen.text().contains("Training a new rider")
 
   text = screen.after("", 1)
-  outcome = experiment.run(quick)
+  outcome = solo.run(quick)
   expect text.contains("64 slots in 256 B")
   expect text.contains(
     "Upright   {outcome.score.mean_seconds().to_fixed(1)} s on average, 0% last 60 s"
