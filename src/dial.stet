@@ -1,5 +1,5 @@
 // The dial's state. It knows nothing of the screen or the clock.
-import ./halving { halvings }
+import ./experiment { Experiment }
 import ./outcome { Outcome, assess }
 import ./replay
 import ./tiles { SlotCount }
@@ -40,13 +40,18 @@ spec fn Dial.has_size_and_seed_of(self, other: Dial) -> Bool {
     and @trainer.settings.seed == other.trainer.settings.seed
 }
 
-pub fn Dial.new(settings: Settings) -> Dial {
-  claim result.first_steps == settings.steps and result.trainer.settings == settings
+pub fn Dial.new(experiment: Experiment) -> Dial {
+  claim result.first_steps == experiment.steps
+  claim result.trainer.settings == Settings {
+    mapping: :hashed(experiment.largest),
+    steps: experiment.steps,
+    seed: experiment.seed,
+  }
 
   Dial {
-    notches: halvings(settings.mapping.slot_count()).map(slot_count => Notch { slot_count }),
-    first_steps: settings.steps,
-    trainer: Trainer.new(settings),
+    notches: experiment.sizes().map(slot_count => Notch { slot_count }),
+    first_steps: experiment.steps,
+    trainer: Trainer.new(experiment.settings_at(experiment.largest)),
   }
 }
 

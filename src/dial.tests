@@ -1,9 +1,10 @@
 import ./solo
 
-const settings = Settings { mapping: :hashed(20), steps: 300, seed: 5 }
+const quick = Experiment { largest: 20, steps: 300, seed: 5 }
+const first_rider = Settings { mapping: :hashed(20), steps: 300, seed: 5 }
 
 test "turning the dial retrains the rider, unless that size has been trained" {
-  var dial = Dial.new(settings)
+  var dial = Dial.new(quick)
   dial.train(299)
   expect dial.is_training()
   dial.train(1)
@@ -15,18 +16,18 @@ test "turning the dial retrains the rider, unless that size has been trained" {
 }
 
 test "leaving a size before it has finished discards its training" {
-  var dial = Dial.new(settings)
+  var dial = Dial.new(quick)
   dial.train(299)
   dial.shrink()
   dial.grow()
   dial.train(299)
   expect dial.is_training()
   dial.train(1)
-  expect dial.outcome() == solo.run(settings)
+  expect dial.outcome() == solo.run(first_rider)
 }
 
 test "one step can be doubled 56 times, and each doubling can be taken back" {
-  var dial = Dial.new(Settings { ..settings, steps: 1 })
+  var dial = Dial.new(Experiment { ..quick, steps: 1 })
   for presses in 1..=60 {
     dial.double_steps()
     expect dial.steps() == 2.pow(min(presses, 56))
@@ -39,7 +40,7 @@ test "one step can be doubled 56 times, and each doubling can be taken back" {
 }
 
 test "the replay waits for training, can be paused, and loops" {
-  var dial = Dial.new(settings)
+  var dial = Dial.new(quick)
   dial.play()
   expect dial.tick == 0
 
@@ -50,7 +51,7 @@ test "the replay waits for training, can be paused, and loops" {
   expect dial.tick == 1
 
   dial.is_paused = false
-  for _ in 1..replay.tick_count(solo.run(settings).score.median_ride) { dial.play() }
+  for _ in 1..replay.tick_count(solo.run(first_rider).score.median_ride) { dial.play() }
   expect dial.tick == 0
 }
 
@@ -119,7 +120,7 @@ test "however the dial is turned, each rider starts afresh, and has the outcome 
   actions: List<Action>,
 ) {
   sizes: List<SlotCount> = each([5, 2, 1], [20, 10, 5, 2, 1])
-  var dial = Dial.new(Settings { mapping: :hashed(sizes[0]), steps: first_steps, seed })
+  var dial = Dial.new(Experiment { largest: sizes[0], steps: first_steps, seed })
   var plain = PlainDial { sizes, first_steps, seed }
   for action in actions {
     dial.act(action)

@@ -6,11 +6,10 @@ import screen_io { ScreenIo }
 import terminal
 import extra/term_ui as ui
 import ./dial { Dial }
-import ./experiment
+import ./experiment { Experiment }
 import ./report
 import ./search { Goal }
 import ./tiles { SlotCount }
-import ./training { Settings }
 import ./trial { RiderCount, Troupe }
 import ./view
 
@@ -48,8 +47,8 @@ Options is cli.Cli {
 // How long the program has to finish after a signal such as SIGTERM.
 const time_to_stop = 5s
 
-fn run_dial(settings: Settings) -> u8 {
-  var state = Dial.new(settings)
+fn run_dial(experiment: Experiment) -> u8 {
+  var state = Dial.new(experiment)
 
   // With undo, the table would be copied at every frame.
   (ending, received) = terminal.full_screen(time_to_stop, screen => with ScreenIo = screen.io() {
@@ -69,8 +68,8 @@ fn run_dial(settings: Settings) -> u8 {
   }
 }
 
-fn run_sweep(settings: Settings) -> u8 {
-  Console.print(report.sweep_table(settings, experiment.sweep(settings)))
+fn run_sweep(experiment: Experiment) -> u8 {
+  Console.print(report.sweep_table(experiment, experiment.sweep()))
   0
 }
 
@@ -90,10 +89,10 @@ fn run_enough(options: Options) -> u8 {
 
 fn main() -> u8 {
   options = cli.read<Options>("unicyclist") catch e { return cli.report(e) }
-  settings = Settings { mapping: :hashed(options.slots), steps: options.steps, seed: options.seed }
+  experiment = Experiment { largest: options.slots, steps: options.steps, seed: options.seed }
   match options.command else :dial {
-    :dial => run_dial(settings)
-    :sweep => run_sweep(settings)
+    :dial => run_dial(experiment)
+    :sweep => run_sweep(experiment)
     :enough => run_enough(options)
   }
 }

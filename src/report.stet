@@ -1,10 +1,10 @@
 // Puts outcomes into words, tables and bars.
 import printf
 import unicode
+import ./experiment { Experiment }
 import ./outcome { Outcome }
 import ./ride
 import ./search { Search }
-import ./training { Settings }
 import ./trial { Trial, Troupe }
 import ./weights
 
@@ -13,7 +13,7 @@ const sweep_bar_width = 20
 // If the collision-free riders average less than this, what's lacking is practice and not memory.
 const practiced_seconds = 30
 
-pub fn sweep_table(settings: Settings, outcomes: [Outcome]) -> Text {
+pub fn sweep_table(experiment: Experiment, outcomes: [Outcome]) -> Text {
   var rows: List<List<Text>> = [
     ["slots", "memory", "pairs/slot", "colliding", "finished", "upright", ""],
   ]
@@ -31,7 +31,7 @@ pub fn sweep_table(settings: Settings, outcomes: [Outcome]) -> Text {
   }
 
   """
-    {describe(settings.steps, settings.seed)}
+    {describe(experiment.steps, experiment.seed)}
 
     {unicode.format_table(rows, [:right, :right, :right, :right, :right, :right, :left])}
     A pair is a tile and an action that the rider tried. It collides if it shares

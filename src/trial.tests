@@ -1,4 +1,4 @@
-import ./experiment
+import ./experiment { Experiment }
 import ./plain
 
 test "seeds count up, and 0 comes after the largest" {
@@ -14,7 +14,8 @@ test "a hashed rider gets the sweep's results, however many riders there are" {
   expect trials.map(trial => trial.riders.size) == List.filled(3, troupe.rider_count)
   for number in 0..troupe.rider_count {
     seed = u64(40 + number)
-    for index, swept in experiment.sweep(Settings { mapping: :hashed(5), steps: 300, seed }) {
+    experiment = Experiment { largest: 5, steps: 300, seed }
+    for index, swept in experiment.sweep() {
       expect trials[index].mapping == :hashed(swept.crowding.slot_count())
       expect trials[index].riders[number] == Tally {
         seed,

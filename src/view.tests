@@ -1,4 +1,5 @@
 import ./braille { dots_in }
+import ./experiment { Experiment }
 import ./solo
 
 const down = "\x1b[B"
@@ -9,8 +10,8 @@ const left = "\x1b[D"
 // A Session runs the view with no terminal.
 type Screen { state: Dial, session: ui.Session, size: (Int, Int) }
 
-fn Screen.new(settings: Settings, size: (Int, Int) = (80, 24)) -> Screen {
-  Screen { state: Dial.new(settings), session: ui.Session.new(size), size }
+fn Screen.new(experiment: Experiment, size: (Int, Int) = (80, 24)) -> Screen {
+  Screen { state: Dial.new(experiment), session: ui.Session.new(size), size }
 }
 
 fn Screen.resize(edit self, size: (Int, Int)) {
@@ -40,8 +41,8 @@ fn Screen.top_line(edit self, after: Str = "") -> Text {
   lines[0]
 }
 
-const quick = Settings { mapping: :hashed(64), steps: 200, seed: 1 }
-const usual = Settings { mapping: :hashed(65_536), steps: 2_000_000, seed: 1 }
+const quick = Experiment { largest: 64, steps: 200, seed: 1 }
+const usual = Experiment { largest: 65_536, steps: 2_000_000, seed: 1 }
 
 // ---- The panels ----
 
@@ -50,7 +51,7 @@ test "it trains, and then shows the balancing time, the crowding and the replay"
   expect screen.text().contains("Training a new rider")
 
   text = screen.after("", 1)
-  outcome = solo.run(quick)
+  outcome = solo.run(Settings { mapping: :hashed(64), steps: 200, seed: 1 })
   expect text.contains("64 slots in 256 B")
   expect text.contains(
     "Upright   {outcome.score.mean_seconds().to_fixed(1)} s on average, 0% last 60 s"
@@ -61,7 +62,7 @@ test "it trains, and then shows the balancing time, the crowding and the replay"
 }
 
 test "the chosen size stays in sight on a short screen" {
-  var screen = Screen.new(Settings { mapping: :hashed(65_536), steps: 0, seed: 1 }, (80, 10))
+  var screen = Screen.new(Experiment { largest: 65_536, steps: 0, seed: 1 }, (80, 10))
   expect screen.text().contains(">   65,536")
   expect screen.after(down.repeat(30), 0).contains(">        1")
 }
@@ -139,7 +140,7 @@ fn rider_width(screen: Str) -> Int {
 // column has two dots.
 test "a rider that topples at the right of the stage shows at full length" {
   set_time_limit(120s)
-  var screen = Screen.new(Settings { ..usual, mapping: :hashed(2048) })
+  var screen = Screen.new(Experiment { ..usual, largest: 2048 })
   small = screen.at_end()
   screen.resize((120, 40))
   large = screen.text()
@@ -154,7 +155,7 @@ test "a rider that topples at the right of the stage shows at full length" {
 
 test "so does one that topples at the left" {
   set_time_limit(120s)
-  var screen = Screen.new(Settings { ..usual, mapping: :hashed(512), seed: 3 })
+  var screen = Screen.new(Experiment { ..usual, largest: 512, seed: 3 })
   text = screen.at_end()
   expect text.contains("Splat!") and text.contains("6.5 of 6.5 s")
   expect rider_width(text) is 16 | 17
@@ -189,13 +190,13 @@ test "at 80 by 24, the top line has the name, and there's no hint" {
 }
 
 test "the top line says 1 training step, and then 2 training steps" {
-  var screen = Screen.new(Settings { ..usual, steps: 1 })
+  var screen = Screen.new(Experiment { ..usual, steps: 1 })
   expect screen.top_line().ends_with(" 1 training step, seed 1")
   expect screen.top_line(after: right).ends_with(" 2 training steps, seed 1")
 }
 
 test "the name gives way when Right makes the steps and seed too long for it" {
-  var screen = Screen.new(Settings { ..usual, steps: 500_000_000_000, seed: u64.max_value() })
+  var screen = Screen.new(Experiment { ..usual, steps: 500_000_000_000, seed: u64.max_value() })
   expect screen.top_line()
     == "The Drunken Unicyclist 500,000,000,000 training steps, seed 18446744073709551615"
 
@@ -209,7 +210,7 @@ test "the name gives way when Right makes the steps and seed too long for it" {
 
 test "the most steps and the largest seed show whole at 80 by 24" {
   var screen =
-    Screen.new(Settings { ..usual, steps: 72_057_594_037_927_936, seed: u64.max_value() })
+    Screen.new(Experiment { ..usual, steps: 72_057_594_037_927_936, seed: u64.max_value() })
   expect screen.top_line()
     == " ".repeat(16) + "72,057,594,037,927,936 training steps, seed 18446744073709551615"
 }
@@ -228,7 +229,7 @@ test "the steps and seed follow the hint only if they fit whole" {
   var narrow = Screen.new(usual, each((66, 24), (40, 24), (34, 1)))
   expect narrow.top_line() == "Enlarge to 80x24 for the full view"
 
-  var long_seed = Screen.new(Settings { ..usual, seed: u64.max_value() }, (80, 16))
+  var long_seed = Screen.new(Experiment { ..usual, seed: u64.max_value() }, (80, 16))
   expect long_seed.top_line() == "Enlarge to 80x24 for the full view"
 }
 
@@ -237,8 +238,8 @@ test "the top line follows its rule, however long the steps and the seed are" {
   (columns, rows) = (each(79, 80, 81, 82, 86, 87, 98, 99), each(23, 24))
   for steps_power in 0..17 {
     for seed_power in 0..20 {
-      settings = Settings { ..quick, steps: 10.pow(steps_power), seed: u64(10).pow(seed_power) }
-      var screen = Screen.new(settings, (columns, rows))
+      experiment = Experiment { ..quick, steps: 10.pow(steps_power), seed: u64(10).pow(seed_power) }
+      var screen = Screen.new(experiment, (columns, rows))
       expect screen.top_line() == screen.plain_top_line()
     }
   }
@@ -301,7 +302,7 @@ test "Right doubles the training steps, and Left takes back one doubling" {
 }
 
 test "Right stops at the most steps that --steps accepts" {
-  var screen = Screen.new(Settings { ..usual, steps: 36_028_797_018_963_968 })
+  var screen = Screen.new(Experiment { ..usual, steps: 36_028_797_018_963_968 })
   for _ in 0..2 {
     expect screen.top_line(after: right).ends_with(" 72,057,594,037,927,936 training steps, seed 1")
   }
@@ -309,14 +310,14 @@ test "Right stops at the most steps that --steps accepts" {
 
 test "an arrow that does nothing leaves the training alone" {
   set_time_limit(120s)
-  var screen = Screen.new(Settings { ..usual, steps: 36_028_797_018_963_969 })
+  var screen = Screen.new(Experiment { ..usual, steps: 36_028_797_018_963_969 })
   training = screen.after("", 1)
   expect training.contains(" 1,000,000 steps")
   expect screen.after(right, 0) == training and screen.after(left, 0) == training
 }
 
 test "Left at the first number leaves the pause alone, and Right ends it" {
-  var screen = Screen.new(Settings { ..usual, steps: 1000 })
+  var screen = Screen.new(Experiment { ..usual, steps: 1000 })
   _ = screen.after("", 10)
   paused = screen.after("p", 0)
   expect paused.contains("ride: 0.5 of") and paused.contains("paused")
@@ -330,7 +331,7 @@ test "Left at the first number leaves the pause alone, and Right ends it" {
 }
 
 test "at 0 steps, Right and Left leave the replay and the pause alone" {
-  var screen = Screen.new(Settings { ..usual, steps: 0 })
+  var screen = Screen.new(Experiment { ..usual, steps: 0 })
   arrow = each(right, left)
   playing = screen.after("", 10)
   expect screen.after(arrow, 0) == playing
@@ -352,7 +353,7 @@ test "a number of steps that has finished comes back at once, and plays from the
 }
 
 test "the number stays as the table shrinks and grows, and only its results are listed" {
-  var doubled = Screen.new(quick), direct = Screen.new(Settings { ..quick, steps: 400 })
+  var doubled = Screen.new(quick), direct = Screen.new(Experiment { ..quick, steps: 400 })
   for keys in ["", down, up + right] {
     _ = doubled.after("", 1)
     _ = doubled.after(keys, 0)
@@ -366,7 +367,7 @@ test "the number stays as the table shrinks and grows, and only its results are 
 
 test "after Right during training, the panel shows the progress toward the new number" {
   set_time_limit(120s)
-  var doubled = Screen.new(usual), direct = Screen.new(Settings { ..usual, steps: 4_000_000 })
+  var doubled = Screen.new(usual), direct = Screen.new(Experiment { ..usual, steps: 4_000_000 })
   _ = doubled.after("", 1)
   training = doubled.after(right, 1)
   expect training.contains(" 1,000,000 steps") and training == direct.after("", 1)
@@ -391,8 +392,8 @@ test "that holds as the training steps change too" (seed: u64, actions: FewActio
 }
 
 fn expect_resizing_is_harmless(seed: u64, actions: [Action]) {
-  settings = Settings { ..quick, seed }
-  var resized = Screen.new(settings), steady = Screen.new(settings)
+  experiment = Experiment { ..quick, seed }
+  var resized = Screen.new(experiment), steady = Screen.new(experiment)
   for action in actions {
     if action is :resize(columns, rows) { resized.resize((columns, rows)) }
 
