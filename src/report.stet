@@ -53,7 +53,7 @@ pub fn enough_table(troupe: Troupe, search: Search) -> Text {
     {describe(troupe.steps, troupe.first_seed)}, {riders}, goal {search.goal}%
 
     {unicode.format_table(rows, [:right, :right, :right, :right, :right, :right, :right, :left])}
-    {verdict(search)}{practice_advice(search.yardstick)}
+    {closing_lines(search).join("\n")}
     """
 }
 
@@ -72,18 +72,26 @@ fn trial_row(search: Search, tried: Trial, remark: Str) -> List<Text> {
   ]
 }
 
-fn verdict(search: Search) -> Text {
-  slot_count =
-    search.enough() else return "Not enough: {slots_and_memory(search.trials()[0].slot_count())}"
-  """
-    Enough: {slots_and_memory(slot_count)}
-    A size that isn't shown may miss the goal, even if it's larger.
-    """
+fn closing_lines(search: Search) -> List<Text> {
+  var lines: List<Text> = [verdict(search)]
+  if search.enough() is not none {
+    lines.push("A size that isn't shown may miss the goal, even if it's larger.")
+  }
+
+  if search.yardstick.averages_under(practiced_seconds) {
+    lines.push(
+      "Even the collision-free riders average under {practiced_seconds} s, so try more --steps."
+    )
+  }
+
+  lines
 }
 
-fn practice_advice(yardstick: Trial) -> Text {
-  if not yardstick.averages_under(practiced_seconds) { return "" }
-  "\nEven the collision-free riders average under {practiced_seconds} s, so try more --steps."
+fn verdict(search: Search) -> Text {
+  match search.enough() {
+    some(slot_count) => "Enough: {slots_and_memory(slot_count)}"
+    none => "Not enough: {slots_and_memory(search.trials()[0].slot_count())}"
+  }
 }
 
 fn slots_and_memory(slot_count: Int) -> Text {

@@ -14,6 +14,8 @@ import ./unicycle
 // sleeps after each slice, and a core that has just slept can be much slower for a while.
 const steps_per_slice = 1_000_000
 
+const program_name = "The Drunken Unicyclist"
+
 // The size of terminal that the full view needs.
 const full_columns = 80
 const full_rows = 24
@@ -56,20 +58,31 @@ fn handle_keys(edit state: Dial) {
   if ui.is_pressed(:char('q'), help: "quit") { ui.quit() }
 }
 
-// If the title and the details don't both fit, a full view keeps the details, and a small one its
-// hint.
 fn top_line(settings: Settings, columns: Size, rows: Size) {
-  has_room = columns >= full_columns and rows >= full_rows
-  title = if has_room { "The Drunken Unicyclist" } else { hint.first_bytes(columns) }
   details = report.describe(settings.steps, settings.seed)
-  both_fit = title.size + 1 + details.size <= columns
   ui.row(() => {
-    if both_fit or not has_room { ui.label(title, style: Style { bold: true }) }
-    if both_fit or has_room {
-      ui.spacer()
-      ui.label(details, style: dim)
+    if columns >= full_columns and rows >= full_rows {
+      // The name gives way to the details.
+      if both_fit(program_name, details, columns) { left_label(program_name) }
+      right_label(details)
+    } else {
+      // The details give way to the hint, which is cut here so that it gets no ellipsis.
+      left_label(hint.first_bytes(columns))
+      if both_fit(hint, details, columns) { right_label(details) }
     }
   })
+}
+
+// They need a space between them.
+fn both_fit(first: Str, second: Str, columns: Size) -> Bool {
+  first.size + 1 + second.size <= columns
+}
+
+fn left_label(text: Str) { ui.label(text, style: Style { bold: true }) }
+
+fn right_label(text: Str) {
+  ui.spacer()
+  ui.label(text, style: dim)
 }
 
 fn panels(state: Dial) {
@@ -133,7 +146,7 @@ fn results_panel(outcome: Outcome) {
 }
 
 fn table_name(slot_count: Int) -> Text {
-  "{slot_count.with_commas()} {if slot_count == 1 { "slot" } else { "slots" }} in {report.memory(slot_count)}"
+  "{slot_count.with_noun("slot")} in {report.memory(slot_count)}"
 }
 
 // A whole number of columns. It's a Decimal so that it can be split in proportion.

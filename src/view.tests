@@ -67,6 +67,9 @@ test "the chosen size stays in sight on a short screen" {
   expect screen.after(down.repeat(30), 0).contains(">        1")
 }
 
+expect table_name(1) == "1 slot in 4 B"
+expect table_name(2048) == "2,048 slots in 8.0 KiB"
+
 test "the bar of slots is in proportion" {
   crowd = Crowding { pairs: 8, empty_slots: 4, private_slots: 3, shared_slots: 1, worst: 5 }
   expect slot_bar(crowd, 16).map(run => run.text).join("") == "░░░░░░░░▒▒▒▒▒▒██"
