@@ -17,9 +17,12 @@ pub inline fn number_of(cell: Cell) -> Int { Int(cell) / words_per_cell }
 // One cell for each grid.
 pub type Cells = [Cell; tiles.grid_count]
 
-// To find a slot's cell, its low bits pick a chain of links, one for each cell. A link has the rest
-// of the slot in its low byte, and above that the next cell in the chain.
-const chain_count = tiles.max_slots / 256
+// To find a slot's cell, its low bits pick a chain of links, one for each cell. Its high bits tell
+// it from the chain's other slots, and fit in a byte. So a link has room for the next cell too:
+//
+//     link = the next cell in the chain * slots_per_chain + the slot's high bits
+const slots_per_chain = 256
+const chain_count = tiles.max_slots / slots_per_chain
 
 // This is more than there can be, which saves memory. The allocator clears all of a smaller list,
 // but one this large comes straight from the system, and only costs the pages that are written.
@@ -36,7 +39,8 @@ pub type Directory {
   claim every first in @chains { first <= @last_cell }
   // Each link leads to an earlier cell, so every chain ends.
   claim every number in 1..=number_of(@last_cell) {
-    @links[number] / 256 < number * words_per_cell and @is_in_use(@links[number] / 256)
+    @links[number] / slots_per_chain < number * words_per_cell
+      and @is_in_use(@links[number] / slots_per_chain)
   }
   claim every slot in 0..@slot_count() { @is_in_use(@cell_for(slot)) }
   // No two slots have the same cell.
@@ -138,8 +142,8 @@ pub fn Directory.find(self, slot: u32) -> Cell {
     decreases cell
 
     link = @links[number_of(cell)]
-    if link % 256 == slot / chain_count { break }
-    cell = link / 256
+    if link % slots_per_chain == slot / chain_count { break }
+    cell = link / slots_per_chain
   }
 
   cell
@@ -155,7 +159,7 @@ fn Directory.add_slot(edit self, slot: u32) -> Cell {
   if found != no_cell { return found }
 
   @last_cell += words_per_cell
-  @links[number_of(@last_cell)] = @chains[slot % chain_count] * 256 + slot / chain_count
+  @links[number_of(@last_cell)] = @chains[slot % chain_count] * slots_per_chain + slot / chain_count
   @chains[slot % chain_count] = @last_cell
 
   prove every other in 0..@slot_count() {
@@ -199,8 +203,8 @@ spec fn search(links: [u32], cell: Cell, high_bits: Int) -> Cell {
 
   if cell == no_cell { return no_cell }
   link = links.get(cell / words_per_cell) else return no_cell
-  if link % 256 == high_bits { return cell }
-  next = Cell.of(link / 256) else return no_cell
+  if link % slots_per_chain == high_bits { return cell }
+  next = Cell.of(link / slots_per_chain) else return no_cell
   if next < cell { search(links, next, high_bits) } else { no_cell }
 }
 

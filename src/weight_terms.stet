@@ -24,7 +24,7 @@ pub spec fn Weights.has_values(self, active: Tiles, values: Values) -> Bool {
 }
 
 // The slow, obvious calculation: a slot is owed a share for each tile that the ride's last eight
-// steps had in it.
+// steps had in it. As in `update`, the 8 pins that rule, whatever trail.max_steps is.
 pub spec fn Weights.owed(self, slot: Int, change: Int) -> Int {
   opaque
 

@@ -164,8 +164,13 @@ pub inline fn Weights.values(self, active: Tiles) -> Values {
   claim @has_values(active, result)
 
   values = @values_from_cells(active, [0, 0])
-  if values[0] < missing / 2 { values } else { @values_from_slots(active, 0) }
+  if has_every_cell(values) { values } else { @values_from_slots(active, 0) }
 }
+
+// Whether every tile had its cells when these values were added up from cells. Real weights add up
+// to far less than half of `missing`, either way. A tile's pairs get their cells together, so one
+// action speaks for all three.
+inline fn has_every_cell(values: Values) -> Bool { values[0] < missing / 2 }
 
 // Starts a ride at these tiles. Later updates don't reach the steps before it.
 pub inline fn Weights.start_ride(edit self, active: Tiles) -> Values {
@@ -241,7 +246,7 @@ pub inline fn Weights.take_step(edit self, plan: Plan, to: Tiles) -> Values {
 
   @seat_upcoming_step(plan.step)
   proof same_weights_give_same_values(old self, self)
-  if plan.values[0] < missing / 2 { return plan.values }
+  if has_every_cell(plan.values) { return plan.values }
   @add_tiles(to)
   proof same_weights_give_same_values(old self, self)
   @values_from_slots(to, plan.values[taken])
@@ -385,7 +390,8 @@ inline fn add_to_each(edit words: [u64], cells: Cells, amount: Words) {
 // Adds `change` to the weight of each of the latest step's tiles, and less to those of older steps.
 // A slot gets a share for every tile that's in it.
 pub inline fn Weights.update(edit self, change: i32) {
-  // Only the weights of recently active tiles change.
+  // Only the weights of recently active tiles change. The rule says eight steps, so this says 8 and
+  // not trail.max_steps: a longer trail has to fail the proof, and not change what's promised.
   claim every slot in 0..@slot_count() {
     if every age in 0..8 { @tiles_in(slot, age) == 0 } { @weight(slot) == (old self).weight(slot) }
   }
