@@ -2,7 +2,7 @@
 import math { pi }
 import extra/tui { Color, Frame, Style }
 import ./ride { Ride, Snapshot }
-import ./sketch { Point, Sketch }
+import ./sketch { Point, Sketch, column_at, row_height }
 import ./unicycle { Unicycle }
 
 // A replay has a tick for each step of the ride, and then goes on for a while to show how it ended.
@@ -47,18 +47,35 @@ const leg_length = 0.21
 // The head and the wheel stay this far from the picture's sides.
 const clearance = 0.04
 
+// The words are this far to the side of the head's center, and as far above it.
+const word_gap = 0.15
+
+// At each end of the stage, this leaves room to lean out over the edge.
+const stage_margin = 0.4
+
 // The lean at which the rider's head is on the floor.
 const flat_lean = 1.68
+
+// These are in dots. A cell has only one color, so the floor runs along the top of the bottom row,
+// and the wheel rests in the middle of the lowest dot of the next.
+const floor_y = row_height - 1.0
+const wheel_bottom_y = row_height + 0.5
+
+// The rider leaves a row for the floor, and one above its head.
+const spare_height = 2.0 * row_height
+
+// In a tall picture, the rider's height is this part of the width, so that it has room to ride.
+const max_height_per_width = 0.4
 
 // The picture's measurements, in dots.
 type Layout { width: F64, rider_height: F64 }
 
 fn Layout.of(sketch: Sketch) -> Layout {
-  Layout { width: sketch.width(), rider_height: min(sketch.height() - 8.0, 0.4 * sketch.width()) }
+  width = sketch.width()
+  Layout { width, rider_height: min(sketch.height() - spare_height, max_height_per_width * width) }
 }
 
-// The margins leave room to lean out over the edge.
-fn Layout.half_stage(self) -> F64 { @width / 2.0 - 0.4 * @rider_height }
+fn Layout.half_stage(self) -> F64 { @width / 2.0 - stage_margin * @rider_height }
 
 // How the rider is drawn, in dots and radians. The wheel has rolled by `turn`.
 type Pose { hub: Point, height: F64, lean: F64, lean_rate: F64, turn: F64 }
@@ -78,7 +95,7 @@ fn Layout.pose(self, state: Unicycle, overtime: F64) -> Pose {
   }
 
   travel = @keep_in_sight(state.position / unicycle.max_position * @half_stage(), lean)
-  hub = Point { x: @width / 2.0 + travel, y: 4.5 + wheel_radius * height - drop }
+  hub = Point { x: @width / 2.0 + travel, y: wheel_bottom_y + wheel_radius * height - drop }
   Pose { hub, height, lean, lean_rate: state.lean_rate, turn: travel / (wheel_radius * height) }
 }
 
@@ -107,8 +124,8 @@ fn draw_scene(edit frame: Frame, state: Unicycle, overtime: F64, words: Str) {
 
   middle = layout.width / 2.0
   sketch.line(
-    Point { x: middle - layout.half_stage(), y: 3.0 },
-    Point { x: middle + layout.half_stage(), y: 3.0 },
+    Point { x: middle - layout.half_stage(), y: floor_y },
+    Point { x: middle + layout.half_stage(), y: floor_y },
     :green,
   )
 
@@ -116,19 +133,19 @@ fn draw_scene(edit frame: Frame, state: Unicycle, overtime: F64, words: Str) {
   draw_unicycle(edit sketch, pose)
   draw_rider(edit sketch, pose)
   sketch.paint(edit frame)
-  draw_words(edit frame, pose, words)
+  draw_words(edit frame, sketch, pose, words)
 }
 
 // Words hide the dots under them. So they go beside the head, on its left if the right has no room,
 // and never as low as the wheel.
-fn draw_words(edit frame: Frame, pose: Pose, words: Str) {
-  (head, gap) = (pose.along_body(head_height), 0.15 * pose.height)
-  on_right = ((head.x + gap) / 2.0 + 1.0).to_int_clamped(0, frame.columns)
-  on_left = ((head.x - gap) / 2.0 - F64(words.size)).to_int_clamped(0, frame.columns)
+fn draw_words(edit frame: Frame, sketch: Sketch, pose: Pose, words: Str) {
+  (head, gap) = (pose.along_body(head_height), word_gap * pose.height)
+  on_right = (column_at(head.x + gap) + 1.0).to_int_clamped(0, frame.columns)
+  on_left = (column_at(head.x - gap) - F64(words.size)).to_int_clamped(0, frame.columns)
   column = if on_right + words.size <= frame.columns { on_right } else { on_left }
 
-  above_wheel = pose.hub.y + wheel_radius * pose.height + 4.0
-  row = (F64(frame.rows) - max(head.y + gap, above_wheel) / 4.0).to_int_clamped(0, frame.rows - 1)
+  above_wheel = pose.hub.y + wheel_radius * pose.height + row_height
+  row = sketch.row_at(max(head.y + gap, above_wheel)).to_int_clamped(0, frame.rows - 1)
   frame.put(column, row, words, Style { color: :magenta, bold: true })
 }
 
@@ -175,7 +192,7 @@ pub fn draw_wobble(edit frame: Frame, shown: Ride, tick: Size) {
   var sketch = Sketch.new(frame.columns, frame.rows)
   middle = sketch.height() / 2.0
   var previous: Point? = none
-  for x, snapshot in so_far(shown, tick).last_items(2 * frame.columns) {
+  for x, snapshot in so_far(shown, tick).last_items(sketch.dots_across()) {
     lean = snapshot.state.lean
     point = Point { x: F64(x) + 0.5, y: middle + lean / graphed_lean * middle }
     sketch.line(previous else point, point, alarm_color(lean))

@@ -1,7 +1,11 @@
-// Line drawings in Braille characters. A cell has two dots across and four down, which makes the
-// dots about square.
+// Line drawings in Braille characters.
 import math { tau }
 import extra/tui { Color, Frame, Style }
+
+// A cell has two dots across and four down, which makes the dots about square.
+const dots_per_column = 2
+const dots_per_row = 4
+pub const row_height = F64(dots_per_row)
 
 // In dots, from the bottom left corner, with y going up.
 pub data Point { x: F64, y: F64 }
@@ -23,23 +27,38 @@ pub type Sketch { columns: Size, rows: Size, cells: List<Cell> }
 const blank_braille: u32 = 0x2800
 
 // The bit for each dot of a cell, by its row from the bottom and then its column.
-const dot_bits: [[u8; 2]; 4] = [[0x40, 0x80], [0x04, 0x20], [0x02, 0x10], [0x01, 0x08]]
+const dot_bits: [[u8; dots_per_column]; dots_per_row] = [
+  [0x40, 0x80],
+  [0x04, 0x20],
+  [0x02, 0x10],
+  [0x01, 0x08],
+]
 
 pub fn Sketch.new(columns: Size, rows: Size) -> Sketch {
   Sketch { columns, rows, cells: List.filled(columns * rows, Cell {}) }
 }
 
-pub fn Sketch.width(self) -> F64 { F64(2 * @columns) }
+pub fn Sketch.dots_across(self) -> Int { dots_per_column * @columns }
 
-pub fn Sketch.height(self) -> F64 { F64(4 * @rows) }
+fn Sketch.dots_down(self) -> Int { dots_per_row * @rows }
+
+pub fn Sketch.width(self) -> F64 { F64(@dots_across()) }
+
+pub fn Sketch.height(self) -> F64 { F64(@dots_down()) }
+
+// How many columns from the left this x is, and how many rows from the top this y is. They keep
+// their fractions, and may be outside the sketch.
+pub fn column_at(x: F64) -> F64 { x / F64(dots_per_column) }
+
+pub fn Sketch.row_at(self, y: F64) -> F64 { F64(@rows) - y / row_height }
 
 // Whatever falls outside the sketch is left out.
 pub fn Sketch.dot(edit self, at: Point, color: Color) {
   x = at.x.floor().to_int() else return
   y = at.y.floor().to_int() else return
-  if not (0 <= x < 2 * @columns and 0 <= y < 4 * @rows) { return }
-  edit cell = @cells[(@rows - 1 - y / 4) * @columns + x / 2]
-  cell = Cell { dots: cell.dots | dot_bits[y % 4][x % 2], color }
+  if not (0 <= x < @dots_across() and 0 <= y < @dots_down()) { return }
+  edit cell = @cells[(@rows - 1 - y / dots_per_row) * @columns + x / dots_per_column]
+  cell = Cell { dots: cell.dots | dot_bits[y % dots_per_row][x % dots_per_column], color }
 }
 
 pub fn Sketch.line(edit self, from: Point, to: Point, color: Color) {

@@ -26,3 +26,10 @@ test "a dot outside the sketch is left out" {
   sketch.dot(Point { x, y }, :usual)
   expect painted(sketch) == ""
 }
+
+test "a point's column and row are those of the cell that its dot is in" {
+  var sketch = Sketch.new(3, 2)
+  sketch.dot(Point { x: 5.0, y: 1.0 }, :usual)
+  expect painted(sketch) == "\n  ⠠"
+  expect column_at(5.0) == 2.5 and sketch.row_at(1.0) == 1.75
+}
