@@ -31,7 +31,6 @@ None.
 ## Other rules
 
 **Options and exit codes**
-- The table starts at 65,536 slots (256 KiB), and `--slots` is refused above 1,048,576 (4 MiB).
 - A size needn't be a power of two. The dial and the sweep start at `--slots`, and halve it,
   rounding down, until they reach 1.
 - Options may come before or after the command. Giving `--riders`, `--goal` or `--csv` to the dial or

@@ -1,46 +1,93 @@
 # The Drunken Unicyclist
-How little memory can a learner get away with? This command teaches a simulated unicyclist to
-balance, with all that it knows hashed into one table of weights. Then you turn a dial to shrink the
-table, and watch what the collisions do to its riding.
+This is a terminal demonstration for students who wonder how little memory a learner can get away with.
+It teaches a simulated unicyclist to balance by trial and error, with all that the rider knows kept in
+one table of numbers. Then it shrinks the table, trains a new rider, and shows how much worse it rides.
+
+## How the rider remembers
+Twenty times a second, the rider takes one of three *actions*: it pedals forward, pedals backward or
+coasts. Its *state* is four measurements, which are its lean, its rate of lean, its speed and its
+position on the stage.
+
+Eight grids cover those measurements, each slightly offset from the others. A box of a grid is a *tile*,
+so a state always lies in eight tiles. A tile and an action together make a *pair*, and there are 98,304
+possible pairs.
+
+The table is a row of *slots*, and each slot holds one number, called a *weight*. A hash sends every pair
+to a slot. The rider values an action by adding up the weights in its eight pairs' slots, and it learns
+by making an *update* to recently used weights after each step.
+
+When several pairs are sent to the same slot, that is a *collision*. They have to share a weight, so
+what the rider learns about one spills over to the others. The program simply tolerates this, and the
+smaller the table is, the more it happens.
+
+## Watch the rider
+Build the program and start it in a terminal:
 
     stet build
-    tmp/main                                   # the dial, best at 80 by 24 or more
-    tmp/main sweep                             # every size at once, as plain text
-    tmp/main enough                            # find how little memory is enough
-    tmp/main --slots 3000 --steps 500000 --seed 7
+    tmp/main
 
-Down halves the table and trains a new rider, and Up goes back. `p` pauses the replay, `r` restarts
-it, and `q` quits. The rider is drawn in Braille dots, so the terminal's font needs those. If the
-terminal has fewer than 80 columns or 24 rows, the top line asks you to enlarge it.
+This opens the *dial*. It trains a rider, and then shows how long it stays upright, how crowded its slots
+are, and a replay of one ride. The rider is drawn in Braille dots, so the terminal's font needs those. If
+the terminal has fewer than 80 columns or 24 rows, the top line asks you to enlarge it.
 
-Would more practice make up for a small table? Right doubles the training steps, as far as `--steps`
-accepts, and Left takes back one doubling. Four times the training takes 2,048 slots from 38.1 s to
-52.4 s, but doesn't help 1,024. The number stays when you change the size, and the list of sizes shows
-the results for that number. Each number trains a new rider, because the learning rate falls over the
-whole of its training. Going back to any rider that has finished shows its result at once. But
-leaving a rider before it finishes, by any arrow, discards its training, so it starts again from
-nothing if you come back.
+| Key | What it does |
+|-|-|
+| Down, Up | Down halves the table and trains a new rider, and Up goes back. |
+| Right, Left | Right doubles the training steps, as far as `--steps` accepts, and Left takes back one doubling. |
+| `p`, `r` | `p` pauses or resumes the replay, and `r` restarts it. |
+| `q` | This quits. |
 
-Here are some rows of `sweep`. Nearly every tile can share its slot before the rider minds much:
+Right shows whether more practice makes up for a small table. Four times the training takes 2,048 slots
+from 38.1 s upright to 52.4 s, but doesn't help 1,024. The number of steps stays when you change the size,
+and the list of sizes shows only the results for that number.
+
+Each size and number of steps trains a new rider from nothing, because the learning rate falls over the
+whole of its training. Going back to a rider that has finished shows its result at once. But leaving a
+rider before it finishes, by any arrow, discards its training, so it starts again if you come back.
+
+The dial and the two commands below all take these options, as in `tmp/main --slots 3000 --steps 500000 --seed 7`:
+- `--slots N` is the size of the first table, from 1 to 1,048,576, and is 65,536 by default.
+- `--steps N` is how many steps each rider trains for, and is 2,000,000 by default.
+- `--seed N` fixes the random numbers, and is 1 by default.
+
+## See every size at once
+`tmp/main sweep` trains a rider at each of the dial's sizes. It needs no terminal, and prints this:
+
+    2,000,000 training steps, seed 1
 
      slots     memory  pairs/slot  colliding  finished  upright
     65,536  256.0 KiB         0.3        23%       95%   58.2 s  ███████████████████▌
+    32,768  128.0 KiB         0.6        43%       99%   59.9 s  ████████████████████
+    16,384   64.0 KiB         1.3        70%       97%   59.3 s  ███████████████████▉
      8,192   32.0 KiB         2.4        90%       97%   59.5 s  ███████████████████▉
      4,096   16.0 KiB         5.3        99%       75%   54.1 s  ██████████████████▏
+     2,048    8.0 KiB        10.2       100%       33%   38.1 s  ████████████▊
      1,024    4.0 KiB        20.0       100%        2%   18.9 s  ██████▍
+       512    2.0 KiB        36.3       100%        0%    7.4 s  ██▌
        256    1.0 KiB        69.9       100%        0%    4.1 s  █▍
+       128      512 B       134.8       100%        0%    2.5 s  ▉
+        64      256 B       270.7       100%        0%    2.5 s  ▉
+        32      128 B       538.0       100%        0%    1.7 s  ▋
+        16       64 B      1084.7       100%        0%    1.6 s  ▋
+         8       32 B      2257.3       100%        0%    1.6 s  ▋
+         4       16 B      4445.5       100%        0%    1.9 s  ▊
+         2        8 B      6530.5       100%        0%    1.7 s  ▋
+         1        4 B      2801.0       100%        0%    1.3 s  ▌
 
-*Memory* is the table's weights at four bytes a slot, which is all that a trained rider needs. For
-speed, the program keeps each rider in a working form of up to about 1 MB, whatever its size.
+    A pair is a tile and an action that the rider tried. It collides if it shares
+    its slot. Upright is the mean of 100 test rides, which finish at 60 s.
 
-A *pair* is a tile and an action that the rider tried in training, and it's *colliding* if it shares
-its slot. *Upright* is the mean length of 100 test rides, which finish at 60 s. An untrained rider
-lasts 1.3 s.
+Nearly every pair can collide before the rider minds much. For comparison, an untrained rider lasts 1.3 s.
 
-## How little is enough?
+*Pairs/slot* and *colliding* count only the pairs that the rider tried in training. *Finished* is the
+share of its test rides that lasted the full minute, and the bar shows the time *upright*. *Memory* is the
+table's weights at four bytes a slot, which is all that a trained rider needs. For speed, the program
+itself keeps each rider in a working form of up to about 1 MB, whatever the table's size.
+
+## Find how little is enough
 One rider is a noisy measure, and even a large hashed table has collisions. So `enough` trains several
 riders in each table, and compares them with riders in a *collision-free* table, which has a slot for
-each of the 98,304 possible pairs. It needs no terminal.
+each of the 98,304 possible pairs. It needs no terminal either. `tmp/main enough` prints this:
 
     2,000,000 training steps, seed 1, 5 riders, goal 90%
 
@@ -80,7 +127,7 @@ upright is under 30 s, before it's rounded, the output ends with this line:
 
     Even the collision-free riders average under 30 s, so try more --steps.
 
-It takes `--slots`, `--steps` and `--seed`, and three options of its own:
+`enough` has three options of its own:
 - `--riders N` is the riders per table, from 1 to 100, and 5 by default. Their seeds count up from
   `--seed`, with 0 after the largest, and each faces its own seed's 100 test rides.
 - `--goal P` is a whole percentage from 1 to 100, and 90 by default.
@@ -92,16 +139,23 @@ It takes `--slots`, `--steps` and `--seed`, and three options of its own:
 ## How it works
 | File in src/ | What it does |
 |-|-|
-| unicycle.stet, luck.stet | Twenty times a second, the rider pedals forward, pedals backward or coasts. It sways and hiccups at random, and falls by leaning too far or by leaving the stage. |
-| tiles.stet | Eight offset grids cover lean, rate of lean, speed and position. Each active tile is hashed with the action to a slot, except in the collision-free table. |
-| directory.stet | Remembers each pair's slot, and stores only the slots that the rider has reached. |
-| weights.stet, trail.stet | The table, and the update. It goes to the tiles of the last eight steps, and fades by a quarter for each step back. A step's shares are added up and written once, and reading a weight allows for those that are waiting. |
-| policy.stet, outlook.stet, training.stet | Sarsa(λ), whose only feedback is a penalty for a fall. It takes 11 to 16 million steps a second on one 2 GHz core. |
-| weight_terms.stet, journey.stet, proofs/ | Only for proofs: the slow calculation, a plain ride, and the lemmas |
-| ride.stet, crowding.stet, experiment.stet | Measuring a rider |
-| trial.stet, search.stet | Measuring a table with several riders, and finding the size that's enough |
-| schedule.stet | Sharing riders among the cores |
-| dial.stet, view.stet, replay.stet, sketch.stet, report.stet | Showing it |
+| main.stet | It reads the options and runs the command. |
+| unicycle.stet, luck.stet | They are the physics. The rider sways and hiccups at random, and falls by leaning too far or by leaving the stage. |
+| tiles.stet | It finds a state's tiles, and hashes each pair to a slot, except in the collision-free table. |
+| directory.stet | It remembers each pair's slot, so that only the slots that the rider has reached are stored. |
+| weights.stet, trail.stet | They hold the table and make the update. An update goes to the tiles of the last eight steps, and fades by a quarter for each step back. A step's shares are added up and written once, and reading a weight allows for those that are waiting. |
+| policy.stet, outlook.stet, training.stet | They train the rider by Sarsa(λ), a temporal-difference method. Its only feedback is a penalty for a fall. It takes 11 to 16 million steps a second on one 2 GHz core. |
+| weight_terms.stet, journey.stet, proofs/ | They hold the slow calculation, a plain ride and the lemmas, which only proofs use. |
+| ride.stet, crowding.stet, outcome.stet | They measure a trained rider. |
+| halving.stet, experiment.stet | They list the sizes, and sweep through them. |
+| trial.stet, search.stet | They measure a table with several riders, and find the size that's enough. |
+| schedule.stet | It shares riders among the cores. |
+| dial.stet, view.stet, replay.stet, sketch.stet | They hold the dial's state, and draw its screen. |
+| report.stet | It puts results into words and tables. |
+
+A module's tests are in the .tests file of the same name, and plain.tests, solo.tests, made_up.tests and
+braille.tests hold what several of them share. The scripts in test/ run the built program.
+`stet test --scripts` runs all the tests, and `stet prove` checks the proofs.
 
 On four of those cores, `sweep --slots 1048576 --steps 10000000` takes about 5 s and 7.5 MB. Turning
 the dial down through its 17 sizes takes about 3 s and 4 MB. `enough` takes about 3 s and 20 MB,
@@ -168,29 +222,35 @@ random draws, of speed, or of how large an update is. So a rider that never lear
   it's only tested that this changes no ride.
 
 ## What's only tested
-- That it makes no difference how training is divided up, or whether a rider reuses another's memory.
-  So the dial and the sweep get the same results, in any order of sizes and on any number of cores.
-- The rounding of measurements, the random draws, the choice between exploring and the best action,
-  the learning rate, the scores and the crowding. Every weight, score and count is compared with the
-  plain version in src/plain.tests, and test/answers.sh compares long sweeps with what the program
-  printed before it was tuned.
-- That the hash spreads tiles evenly, that the rider learns, and that training is fast.
-- That each hashed rider of `enough` gets the sweep's results, with any number of riders or cores,
-  and that each table gets the right riders and seeds.
-- Which sizes the search tries, that it's compared with the collision-free table, and that training
-  ahead changes nothing. It's checked against a plain search in src/search.tests. Putting its results
-  into rows, a verdict and CSV is only tested too.
-- That the warning follows just the verdict "Enough", and that `enough` asks for more steps just when
-  its collision-free riders average under 30 s.
-- That each size and number of steps gets a new rider, which finishes its training before it's scored.
-- That the dial shows the right rider's result, at once if that rider has finished before.
-- That the dial starts at `--steps`, that `--steps` also stops at 2^56, and that the number stays
-  when the size changes.
-- That the dial asks for more room just when the terminal is too small, and that resizing leaves the
-  results, the chosen size and the pause alone.
-- That at 80 by 24 or more, the rider's head and wheel show whole unless it has ridden off the stage.
-- That at 80 by 24 or more, the top line shows the training steps and the seed whole.
-- The physics, the drawing, the keys and the options.
+Tests try examples and generated inputs, so they could miss a case that a proof would cover.
+
+**The rider**
+- Every weight, score and count of collisions is compared with the plain version in src/plain.tests.
+  That covers the rounding of measurements, the random draws, the choice between exploring and the best
+  action, and the learning rate. test/answers.sh also compares long sweeps with what the program printed
+  before it was tuned.
+- The physics behaves as it should, the hash spreads pairs evenly, the rider learns, and training is fast.
+
+**The same results everywhere**
+- It makes no difference how training is divided up, or whether a rider reuses another's memory.
+- So the dial, `sweep` and `enough` get the same results for a hashed rider, in any order of sizes, and
+  with any number of riders or cores.
+
+**The commands**
+- Bad options are refused, `--steps` stops at 2^56, and results are put into the right rows and CSV.
+- `enough` gives each table the right riders and seeds, and compares it with the collision-free table.
+- It tries the same sizes as a plain search in src/search.tests, and training ahead changes nothing.
+- It prints the right verdict, warns only after "Enough", and asks for more steps just when its
+  collision-free riders average under 30 s.
+
+**The dial**
+- Each key does what's described above. The steps start at `--steps`, and stay when the size changes.
+- Each size and number of steps gets a new rider, which finishes its training before it's scored. The
+  dial shows the right rider's result, at once if that rider has finished before.
+- It asks for more room just when the terminal is too small, and resizing leaves the results, the chosen
+  size and the pause alone.
+- The drawing is only tested too. At 80 by 24 or more, the top line shows the steps and the seed whole,
+  and the rider's head and wheel show whole unless it has ridden off the stage.
 
 ## What's checked at run time
 It isn't proved that the program never panics. It checks as it runs that an update's size fits in 32
